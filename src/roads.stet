@@ -1,0 +1,86 @@
+// The desk's road table.
+import csv
+import unicode
+import ./names { Name }
+
+pub table Vehicle | word: Str {
+  car             | "car"
+  four_by_four    | "4x4"
+  camper          | "camper"
+  bus             | "bus"
+}
+
+pub Vehicle is Shown, FromText {
+  misfit = "must be car, 4x4, camper or bus"
+  fn text(self) -> Text { @word }
+  fn read(text: Str) -> Vehicle? { Vehicle.all.first_where(vehicle => vehicle.word == text) }
+}
+
+// A stretch of road between two places, which can be driven both ways.
+pub data Road { name: Text, from: Text, to: Text, minutes: u16, closed_to: List<Vehicle> = [] }
+
+// Returns where the road leads from one of its ends.
+pub fn Road.other_end(self, place: Str) -> Text {
+  if place == @from { @to } else { @from }
+}
+
+// The closed_to column is required, so that a misspelled header can't open every road.
+data Row { road: Name, from: Name, to: Name, minutes: u16, closed_to: Text }
+
+Row is csv.Csv
+
+pub type BadTable =
+  | no_roads
+  | unknown_vehicle(line: Int, word: Text)
+  | repeated(line: Int, first: Int)
+
+pub BadTable is Shown {
+  fn text(self) -> Text {
+    match self {
+      :no_roads => "the table has no roads"
+      :unknown_vehicle(line, word) =>
+        "line {line}: closed_to has \"{word}\", which isn't car, 4x4, camper, bus or all"
+      :repeated(line, first) => "line {line}: this stretch of road is already on line {first}"
+    }
+  }
+}
+
+fn parse_closures(cell: Str, line: Int) -> List<Vehicle> {
+  var vehicles = List<Vehicle>()
+  for word in cell.words() {
+    if word == "all" {
+      vehicles.extend(Vehicle.all)
+    } else {
+      vehicles.push(Vehicle.read(word) else fail BadTable.unknown_vehicle(line, word))
+    }
+  }
+
+  vehicles
+}
+
+// Is the same for two rows about one stretch of road, whichever way round they're written.
+fn Row.stretch(self) -> (Text, Text, Text) {
+  name = unicode.name_key(@road)
+  from = unicode.name_key(@from)
+  to = unicode.name_key(@to)
+  if from <= to { (name, from, to) } else { (name, to, from) }
+}
+
+pub fn parse(text: Str) -> List<Road> {
+  var reader = csv.named_reader(text, ',')
+  var roads = List<Road>(), lines = Map<(Text, Text, Text), Int>()
+  while reader.next() {
+    row = reader.decode<Row>(csv.RecordOptions { trim_cells: true })
+
+    // If a closure were added as a second row, the first row would still leave the road open.
+    stretch = row.stretch()
+    if lines.get(stretch) is some(first) { fail BadTable.repeated(reader.line, first) }
+    lines[stretch] = reader.line
+
+    closed_to = parse_closures(row.closed_to, reader.line)
+    roads.push(Road { name: row.road, from: row.from, to: row.to, minutes: row.minutes, closed_to })
+  }
+
+  if roads.is_empty() { fail BadTable.no_roads }
+  roads
+}

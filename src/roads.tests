@@ -1,0 +1,37 @@
+import csv
+
+const header = "road,from,to,minutes,closed_to\n"
+
+test "a table is read with its closures" {
+  expect parse("{header}1, Hella ,Vík,70,\nF26,Hella,Hut,90,car camper\n") == [
+    Road { name: "1", from: "Hella", to: "Vík", minutes: 70 },
+    Road { name: "F26", from: "Hella", to: "Hut", minutes: 90, closed_to: [:car, :camper] },
+  ]
+}
+
+test "all closes a road to every vehicle" {
+  expect parse("{header}1,A,B,5,all\n")[0].closed_to.has(each(Vehicle.all))
+}
+
+test "a closure that isn't understood is refused, and never ignored" {
+  word = each("Car", "2wd", "car;bus")
+  expect parse("{header}1,A,B,5,{word}\n") fails BadTable.unknown_vehicle(2, word)
+  expect parse("road,from,to,minutes,closed\n1,A,B,5,car\n") fails csv.RecordError { .. }
+  expect parse("{header}1,A,B,5,bus,car\n") fails csv.ParseError { .. }
+}
+
+test "a second row for the same stretch is refused" {
+  row = each("F1,A,B,5,all", "F1,B,A,9,all", "f1,a,b,5,all")
+  expect parse("{header}F1,A,B,5,\n{row}\n") fails BadTable.repeated(3, 2)
+}
+
+test "two roads can join the same places" {
+  expect parse("{header}1,A,B,5,all\n39,A,B,9,\n").size == 2
+}
+
+test "a bad time or name is refused" {
+  row = each("1,A,B,-5,", "1,A,B,1.5,", "1,A,B,,", "1,A,B,65536,", "1,,B,5,")
+  expect parse("{header}{row}\n") fails csv.RecordError { line: 2, .. }
+}
+
+test "a table with no roads is refused" { expect parse(header) fails BadTable.no_roads }
