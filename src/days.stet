@@ -1,0 +1,78 @@
+// One visitor's day: where it starts and ends, when it's light, and what they'd like to see.
+import json { Json }
+import unicode
+import ./clock { Minute, Time }
+import ./names { Name }
+import ./roads { Vehicle }
+
+pub type Rating = u16 where it >= 1
+pub type VisitMinutes = u16 where it >= 1
+
+pub data Sight { name: Text, place: Text, minutes: VisitMinutes, rating: Rating, outdoor: Bool }
+
+pub data Day {
+  vehicle: Vehicle,
+  start: Text,
+  leave: Minute,
+  lodging: Text,
+  arrive_by: Minute,
+  sunrise: Minute,
+  sunset: Minute,
+  sights: List<Sight>,
+}
+
+// `outdoor` has no default, since a wrong guess would send someone out in the dark.
+data SightForm { name: Name, place: Name?, minutes: VisitMinutes, rating: Rating, outdoor: Bool }
+
+data DayForm {
+  vehicle: Vehicle,
+  start: Name,
+  leave: Time,
+  lodging: Name,
+  arrive_by: Time,
+  sunrise: Time,
+  sunset: Time,
+  sights: List<SightForm>,
+}
+
+DayForm is Json
+
+pub type BadDay = arrives_before_leaving | sets_before_rising | listed_twice(Text)
+
+pub BadDay is Shown {
+  fn text(self) -> Text {
+    match self {
+      :arrives_before_leaving => "arrive_by is before leave (for 00:30 that night, write 24:30)"
+      :sets_before_rising => "sunset is before sunrise (for 00:30 that night, write 24:30)"
+      :listed_twice(name) => "{name} is listed twice, and a sight's rating counts only once"
+    }
+  }
+}
+
+pub fn parse(source: [u8]) -> Day {
+  form = json.decode_strict<DayForm>(source)
+  if form.arrive_by.minute < form.leave.minute { fail BadDay.arrives_before_leaving }
+  if form.sunset.minute < form.sunrise.minute { fail BadDay.sets_before_rising }
+
+  var seen = Set<Text>()
+  for sight in form.sights {
+    if not seen.add(unicode.name_key(sight.name)) { fail BadDay.listed_twice(sight.name) }
+  }
+
+  Day {
+    vehicle: form.vehicle,
+    start: form.start,
+    leave: form.leave.minute,
+    lodging: form.lodging,
+    arrive_by: form.arrive_by.minute,
+    sunrise: form.sunrise.minute,
+    sunset: form.sunset.minute,
+    sights: form.sights.map(sight => Sight {
+      name: sight.name,
+      place: sight.place else sight.name,
+      minutes: sight.minutes,
+      rating: sight.rating,
+      outdoor: sight.outdoor,
+    }),
+  }
+}

@@ -1,0 +1,53 @@
+import json
+
+const example = `
+  {
+    "vehicle": "4x4", "start": "Hella", "leave": "09:00", "lodging": "Vík", "arrive_by": "18:30",
+    "sunrise": "11:10", "sunset": "15:55",
+    "sights": [
+      {"name": "Skógafoss", "minutes": 45, "rating": 9, "outdoor": true},
+      {"name": "Museum", "place": "Skógar", "minutes": 60, "rating": 4, "outdoor": false}
+    ]
+  }
+  `
+
+test "a day is read, and a sight's place is its name unless it's given" {
+  expect parse(example) == Day {
+    vehicle: :four_by_four,
+    start: "Hella",
+    leave: 540,
+    lodging: "Vík",
+    arrive_by: 1110,
+    sunrise: 670,
+    sunset: 955,
+    sights: [
+      Sight { name: "Skógafoss", place: "Skógafoss", minutes: 45, rating: 9, outdoor: true },
+      Sight { name: "Museum", place: "Skógar", minutes: 60, rating: 4, outdoor: false },
+    ],
+  }
+}
+
+test "a sight can't be listed twice, however it's typed" {
+  name = each("Skógafoss", "SKÓGAFOSS", "Sko\u{301}gafoss")
+  expect parse(example.replace("Museum", name)) fails BadDay.listed_twice(name)
+}
+
+test "times that run backward are refused, and a sunset after midnight can be written" {
+  expect parse(example.replace("18:30", "08:59")) fails BadDay.arrives_before_leaving
+  expect parse(example.replace("15:55", "00:04")) fails BadDay.sets_before_rising
+  expect parse(example.replace("15:55", "24:04")).sunset == 1444
+}
+
+test "a field that's missing, misspelled or out of range is refused" {
+  (good, bad) = each(
+    (`, "outdoor": true`, ""),
+    (`"place"`, `"plaec"`),
+    ("4x4", "jeep"),
+    ("09:00", "9am"),
+    (`"rating": 9`, `"rating": 0`),
+    (`"rating": 9`, `"rating": 65536`),
+    (`"minutes": 45`, `"minutes": 0`),
+    ("Hella", "Hella "),
+  )
+  expect parse(example.replace(good, bad)) fails json.Error { .. }
+}
