@@ -1,0 +1,26 @@
+import ./samples { coast, outdoors, quickest_drive, random_trip, winter_day }
+
+test "the old planner takes the nearest sight, whatever its rating" {
+  day = winter_day([outdoors("Beach", 200, 10), outdoors("Falls", 60, 1), outdoors("Hut", 5, 5)])
+  answer = OldPlanner.plan(coast(), day)
+  expect answer.order == [1]
+  expect answer.drive_minutes[3] == [some(50), some(20), none, some(0), some(0)]
+}
+
+test "a route depends on the vehicle" {
+  legs: List<(Text, Text)> = [("Town", "Hut"), ("Town", "Beach"), ("Town", "Town")]
+  expect OldPlanner.routes(coast(), :car, legs) == [none, some([0, 1]), some([])]
+  expect OldPlanner.routes(coast(), :bus, legs) == [none, some([2]), some([])]
+  expect OldPlanner.routes(coast(), none, legs) == [some([2, 3]), some([2]), some([])]
+}
+
+test "the drive times are the quickest by open roads" (seed: u64) {
+  (roads, day) = random_trip(seed, 3)
+  points = day.sights.map(sight => sight.place) + [day.start, day.lodging]
+  answer = OldPlanner.plan(roads, day)
+  for row, from in points {
+    for column, to in points {
+      expect answer.drive_minutes[row][column] == quickest_drive(roads, day.vehicle, from, to)
+    }
+  }
+}

@@ -1,0 +1,95 @@
+// Roads and days for the tests of several modules.
+import random
+import ./days { Day, Sight }
+import ./roads { Road, Vehicle }
+
+// From Town, a car has to go round by Falls to reach Beach, and can't reach Hut at all.
+pub fn coast() -> List<Road> {
+  [
+    Road { name: "1", from: "Town", to: "Falls", minutes: 20 },
+    Road { name: "2", from: "Falls", to: "Beach", minutes: 30 },
+    Road { name: "F3", from: "Beach", to: "Town", minutes: 25, closed_to: [:car] },
+    Road { name: "F4", from: "Beach", to: "Hut", minutes: 10, closed_to: [:car, :bus] },
+  ]
+}
+
+// A day by car from Town and back, from 09:00 to 18:00, which is light from 11:00 to 15:00.
+pub fn winter_day(take sights: List<Sight>) -> Day {
+  Day {
+    vehicle: :car,
+    start: "Town",
+    leave: 540,
+    lodging: "Town",
+    arrive_by: 1080,
+    sunrise: 660,
+    sunset: 900,
+    sights,
+  }
+}
+
+pub fn outdoors(place: Str, minutes: u16, rating: u16) -> Sight {
+  Sight { name: place, place, minutes, rating, outdoor: true }
+}
+
+pub fn museum(place: Str, minutes: u16, rating: u16) -> Sight {
+  Sight { name: "{place} museum", place, minutes, rating, outdoor: false }
+}
+
+// Has closures, parallel roads, loops, ties, places that are cut off and days too short to use.
+pub fn random_trip(seed: u64, sight_count: Size) -> (List<Road>, Day) {
+  var rng = random.new(seed)
+  last_place = rng.between(0, 7)
+  var roads = List<Road>(), sights = List<Sight>()
+  for number in 0..rng.between(1, 3 * last_place + 1) {
+    roads.push(Road {
+      name: "{number}",
+      from: "P{rng.between(0, last_place)}",
+      to: "P{rng.between(0, last_place)}",
+      minutes: u16(5 * rng.below(16)),
+      closed_to: rng.sample(Vehicle.all, rng.below(3)),
+    })
+  }
+
+  for number in 0..sight_count {
+    sights.push(Sight {
+      name: "S{number}",
+      place: "P{rng.between(0, last_place)}",
+      minutes: u16(5 * rng.between(1, 24)),
+      rating: u16(rng.between(1, 10)),
+      outdoor: rng.chance(0.7),
+    })
+  }
+
+  leave = 5 * rng.between(84, 144)
+  sunrise = 5 * rng.between(96, 144)
+  day = Day {
+    vehicle: Vehicle.all[rng.below(Vehicle.all.size)],
+    start: "P0",
+    leave,
+    lodging: "P{rng.between(0, last_place)}",
+    arrive_by: leave + 5 * rng.below(130),
+    sunrise,
+    sunset: sunrise + 5 * rng.below(80),
+    sights,
+  }
+
+  (roads, day)
+}
+
+// A plain model of the drive times, which shares nothing with the Python.
+pub fn quickest_drive(roads: [Road], vehicle: Vehicle?, from: Str, to: Str) -> Int? {
+  var best = Map<Text, Int>()
+  best[from] = 0
+  for _ in roads {
+    for road in roads {
+      if vehicle is some(driven) and road.closed_to.has(driven) { continue }
+      for (one, other) in [(road.from, road.to), (road.to, road.from)] {
+        minutes = (best.get(one) else continue) + road.minutes
+        edit known = best.get_or_insert(other, minutes)
+        known = min(known, minutes)
+      }
+    }
+  }
+
+  best.get(to)
+}
