@@ -1,0 +1,147 @@
+// A day's plan, step by step. Whoever proposes the steps, they become an Itinerary only by passing
+// the check here, which reads the road table and the day and trusts nothing else.
+import ./clock { Minute }
+import ./days { Day }
+import ./roads { Road }
+
+// Each holds an index, into the road table or the day's sights.
+pub type Action = drive(Size) | visit(Size)
+
+// Any time between two steps is spent waiting.
+pub data Step { action: Action, from: Text, to: Text, start: Minute, end: Minute }
+
+pub type Itinerary {
+  pub readonly roads: List<Road>,
+  pub readonly day: Day,
+  pub readonly steps: List<Step>,
+}
+  claim is_sound(@roads, @day, @steps)
+
+pub spec fn is_sound(roads: [Road], day: Day, steps: [Step]) -> Bool {
+  (every step in steps { is_allowed(roads, day, step) })
+    and joins_up(day, steps)
+    and visits_each_once(steps)
+}
+
+spec fn is_allowed(roads: [Road], day: Day, step: Step) -> Bool {
+  match step.action {
+    :drive(index) => roads.get(index) is some(road)
+      and not road.closed_to.has(day.vehicle)
+      and ((step.from == road.from and step.to == road.to)
+        or (step.from == road.to and step.to == road.from))
+      and step.end - step.start == road.minutes
+    :visit(index) => day.sights.get(index) is some(sight)
+      and step.from == sight.place
+      and step.to == sight.place
+      and step.end - step.start == sight.minutes
+      and (not sight.outdoor or (day.sunrise <= step.start and step.end <= day.sunset))
+  }
+}
+
+// The steps lead from the start to the lodging, one after another, within the day's hours.
+spec fn joins_up(day: Day, steps: [Step]) -> Bool {
+  if steps.size == 0 {
+    return day.start == day.lodging and day.leave <= day.arrive_by
+  }
+
+  steps[0].from == day.start
+    and steps[0].start >= day.leave
+    and (every i in 1..steps.size {
+      steps[i].from == steps[i - 1].to and steps[i].start >= steps[i - 1].end
+    })
+    and steps[steps.size - 1].to == day.lodging
+    and steps[steps.size - 1].end <= day.arrive_by
+}
+
+spec fn visits_each_once(steps: [Step]) -> Bool {
+  every i in 0..steps.size {
+    every j in 0..i {
+      steps[i].action is :drive(_) or steps[i].action != steps[j].action
+    }
+  }
+}
+
+fn step_passes(roads: [Road], day: Day, step: Step) -> Bool {
+  claim result == is_allowed(roads, day, step)
+
+  minutes = step.end - step.start
+  match step.action {
+    :drive(index) => {
+      road = roads.get(index) else return false
+      if road.closed_to.has(day.vehicle) or minutes != road.minutes { return false }
+      (step.from == road.from or step.from == road.to) and step.to == road.other_end(step.from)
+    }
+    :visit(index) => {
+      sight = day.sights.get(index) else return false
+      if sight.outdoor and (step.start < day.sunrise or step.end > day.sunset) { return false }
+      step.from == sight.place and step.to == sight.place and minutes == sight.minutes
+    }
+  }
+}
+
+fn passes(roads: [Road], day: Day, steps: [Step]) -> Bool {
+  claim result == is_sound(roads, day, steps)
+
+  for at, step in steps {
+    (here, now) = position_after(day, steps, at)
+    if step.from != here or step.start < now or not step_passes(roads, day, step) { return false }
+    if step.action is :visit(_) and steps[..at].any(earlier => earlier.action == step.action) {
+      return false
+    }
+  }
+
+  (here, now) = position_after(day, steps, steps.size)
+  here == day.lodging and now <= day.arrive_by
+}
+
+// Returns the place and the time after the first `count` steps.
+fn position_after(day: Day, steps: [Step], count: Size) -> (Str, Minute) {
+  if count == 0 { (day.start, day.leave) } else { (steps[count - 1].to, steps[count - 1].end) }
+}
+
+pub fn Itinerary.checked(roads: [Road], day: Day, steps: [Step]) -> Itinerary? {
+  claim (result is not none) == is_sound(roads, day, steps)
+  claim if result is some(made) {
+    made.roads == roads and made.day == day and made.steps == steps
+  }
+
+  if not passes(roads, day, steps) { return none }
+  Itinerary { roads, day, steps }
+}
+
+pub fn Itinerary.visits(self, sight: Int) -> Bool {
+  claim result == any step in @steps { step.action is :visit(visited) and visited == sight }
+
+  @steps.any(step => step.action is :visit(visited) and visited == sight)
+}
+
+// Adds up by sight and not by step, so no rating can count twice.
+pub fn Itinerary.enjoyment(self) -> Int {
+  claim result == range_list(0, @day.sights.size).sum(index => {
+    if @visits(index) { Int(@day.sights[index].rating) } else { 0 }
+  })
+
+  var total = 0
+  for index, sight in @day.sights {
+    if @visits(index) { total += sight.rating }
+  }
+
+  total
+}
+
+// Nobody is outdoors at any minute of darkness, on the road after the lodging expects them, or in
+// two places at once.
+pub proof fn does_no_harm(itinerary: Itinerary, minute: Int) {
+  claim every step in itinerary.steps {
+    if step.action is :visit(index)
+        and itinerary.day.sights[index].outdoor
+        and step.start <= minute < step.end {
+      itinerary.day.sunrise <= minute < itinerary.day.sunset
+    }
+  }
+
+  claim every step in itinerary.steps { step.end <= itinerary.day.arrive_by }
+  claim every later in 0..itinerary.steps.size {
+    every earlier in 0..later { itinerary.steps[earlier].end <= itinerary.steps[later].start }
+  }
+}

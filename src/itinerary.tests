@@ -1,0 +1,70 @@
+import ./samples { coast, outdoors, winter_day }
+
+fn falls_day() -> Day {
+  winter_day([outdoors("Falls", 60, 7), outdoors("Beach", 30, 2)])
+}
+
+fn drive(road: Size, from: Str, to: Str, start: Minute, end: Minute) -> Step {
+  Step { action: :drive(road), from, to, start, end }
+}
+
+fn see_falls(start: Minute, end: Minute) -> Step {
+  Step { action: :visit(0), from: "Falls", to: "Falls", start, end }
+}
+
+// Drives to Falls at 09:00, takes these steps, and is back at 18:00 exactly.
+fn outing(middle: [Step]) -> List<Step> {
+  [drive(0, "Town", "Falls", 540, 560)] + middle + [drive(0, "Falls", "Town", 1060, 1080)]
+}
+
+fn is_accepted(steps: [Step], day: Day = falls_day()) -> Bool {
+  Itinerary.checked(coast(), day, steps) is not none
+}
+
+test "an outdoor visit may touch sunrise or sunset, but not cross them" {
+  expect is_accepted(outing([see_falls(660, 720)])) and is_accepted(outing([see_falls(840, 900)]))
+  expect not is_accepted(outing([each(see_falls(659, 719), see_falls(841, 901))]))
+}
+
+test "an indoor visit may be in the dark" {
+  expect is_accepted(outing([see_falls(560, 620)]), winter_day([samples.museum("Falls", 60, 1)]))
+}
+
+test "the day starts no earlier than asked, and ends at the lodging on time" {
+  expect is_accepted(each(outing([]), List<Step>()))
+  expect not is_accepted(outing([]), Day { ..falls_day(), leave: 541 })
+  expect not is_accepted(outing([]), Day { ..falls_day(), arrive_by: 1079 })
+  expect not is_accepted(each(outing([]), List<Step>()), Day { ..falls_day(), lodging: "Beach" })
+}
+
+test "a road is refused only to the vehicles that it's closed to" {
+  steps = [drive(2, "Town", "Beach", 540, 565), drive(2, "Beach", "Town", 565, 590)]
+  expect not is_accepted(steps)
+  expect is_accepted(steps, Day { ..falls_day(), vehicle: :camper })
+}
+
+test "a sight can't be visited twice" {
+  expect not is_accepted(outing([see_falls(660, 720), see_falls(720, 780)]))
+}
+
+test "a step that couldn't be followed is refused" {
+  expect not is_accepted(outing([
+    each(
+      see_falls(660, 719),
+      Step { ..see_falls(660, 690), action: :visit(1) },
+      Step { ..see_falls(660, 720), action: :visit(2) },
+      drive(1, "Falls", "Beach", 600, 630),
+      drive(1, "Falls", "Falls", 600, 630),
+      drive(9, "Falls", "Falls", 600, 630),
+    ),
+  ]))
+
+  there = each(drive(1, "Falls", "Beach", 559, 589), drive(1, "Falls", "Beach", 560, 589))
+  expect not is_accepted(outing([there, drive(1, "Beach", "Falls", 600, 630)]))
+}
+
+test "only a visit earns a rating, and driving past doesn't" {
+  detour = [drive(1, "Falls", "Beach", 720, 750), drive(1, "Beach", "Falls", 750, 780)]
+  itinerary = Itinerary.checked(coast(), falls_day(), outing([see_falls(660, 720)] + detour))
+  expect itinerary?.enjoyment() == 7
+}
