@@ -1,0 +1,73 @@
+// Plans a day: asks the old planner, and lets nothing out that hasn't passed the check.
+import ./clock { Minute }
+import ./days { Day }
+import ./itinerary { Itinerary, Step }
+import ./old_planner { OldPlanner }
+import ./roads { Road }
+import ./trips { Trip }
+
+pub data Plan { nearest_next: Itinerary }
+
+// Even with no stops, the day can't end at the lodging on time.
+pub type NoPlan = cut_off | too_far(arrival: Int)
+
+// The Python's drive times, routes or stops don't agree with the road table and the day.
+pub data FailedCheck {}
+
+pub fn plan(roads: [Road], day: Day) -> Plan {
+  claim if succeeds {
+    result.nearest_next.roads == roads and result.nearest_next.day == day
+  }
+
+  answer = OldPlanner.plan(roads, day)
+  trip = Trip.of(day, answer.drive_minutes) else fail FailedCheck {}
+  if not trip.can_reach(trip.lodging()) { fail NoPlan.cut_off }
+  arrival = day.leave + trip.drive(trip.start(), trip.lodging())
+  if arrival > day.arrive_by { fail NoPlan.too_far(arrival) }
+
+  Plan { nearest_next: itinerary_for(roads, trip, answer.order) }
+}
+
+fn itinerary_for(roads: [Road], trip: Trip, stops: [Size]) -> Itinerary {
+  claim if succeeds { result.roads == roads and result.day == trip.day }
+
+  if stops.any(stop => stop >= trip.day.sights.size or not trip.can_reach(stop)) {
+    fail FailedCheck {}
+  }
+
+  points = [trip.start()] + stops + [trip.lodging()]
+  var legs = List<(Text, Text)>()
+  for at in 1..points.size {
+    legs.push((trip.place(points[at - 1]), trip.place(points[at])))
+  }
+
+  routes = OldPlanner.routes(roads, trip.day.vehicle, legs)
+  steps = steps_along(roads, trip, points, routes) else fail FailedCheck {}
+  Itinerary.checked(roads, trip.day, steps) else fail FailedCheck {}
+}
+
+// Times each road and each visit. Returns none if a route is missing, or doesn't take the time that
+// the stops were chosen by.
+fn steps_along(roads: [Road], trip: Trip, points: [Size], routes: [List<Size>?]) -> List<Step>? {
+  var steps = List<Step>(), here: Text = trip.day.start, now: Minute = trip.day.leave
+  for leg, point in points[1..] {
+    route = try try routes.get(leg)
+    due = now + trip.drive(points[leg], point)
+    for index in route {
+      road = try roads.get(index)
+      to = road.other_end(here)
+      end = try Minute.of(now + road.minutes)
+      steps.push(Step { action: :drive(index), from: here, to, start: now, end })
+      here = to
+      now = end
+    }
+
+    if now != due { return none }
+    if point == trip.lodging() { break }
+    start = try Minute.of(trip.visit_start(point, now))
+    now = try Minute.of(start + trip.day.sights[point].minutes)
+    steps.push(Step { action: :visit(point), from: here, to: here, start, end: now })
+  }
+
+  steps
+}

@@ -1,0 +1,71 @@
+import ./old_planner { Answer }
+import ./samples { coast, outdoors, quickest_drive, random_trip, winter_day }
+
+fn beach_day() -> Day {
+  winter_day([outdoors("Beach", 60, 5), outdoors("Hut", 10, 9)])
+}
+
+test "the old planner's stops become steps, road by road" {
+  expect plan(coast(), beach_day()).nearest_next.steps == [
+    Step { action: :drive(0), from: "Town", to: "Falls", start: 540, end: 560 },
+    Step { action: :drive(1), from: "Falls", to: "Beach", start: 560, end: 590 },
+    Step { action: :visit(0), from: "Beach", to: "Beach", start: 660, end: 720 },
+    Step { action: :drive(1), from: "Beach", to: "Falls", start: 720, end: 750 },
+    Step { action: :drive(0), from: "Falls", to: "Town", start: 750, end: 770 },
+  ]
+}
+
+test "there's no plan if the lodging is cut off or too far" {
+  expect plan(coast(), Day { ..beach_day(), lodging: "Hut" }) fails NoPlan.cut_off
+  expect plan(coast(), Day {
+    ..beach_day(),
+    lodging: "Beach",
+    arrive_by: 589,
+  }) fails NoPlan.too_far(590)
+
+  expect plan(coast(), Day {
+    ..beach_day(),
+    lodging: "Beach",
+    arrive_by: 590,
+  }).nearest_next.steps.size == 2
+}
+
+test "Python can't add a stop that is repeated, cut off or unknown" {
+  honest = OldPlanner.plan(coast(), beach_day())
+  order = each<List<Size>>([0, 0], [1], [2], [99])
+  OldPlanner.plan.answer_next(Answer { ..honest, order })
+  expect plan(coast(), beach_day()) fails FailedCheck {}
+}
+
+test "Python can't take a closed road, even with drive times to match" {
+  OldPlanner.plan.answer_next(Answer {
+    ..OldPlanner.plan(coast(), Day { ..beach_day(), vehicle: :bus }),
+    order: [0],
+  })
+
+  OldPlanner.routes.answer_next([some([2]), some([2])])
+  expect plan(coast(), beach_day()) fails FailedCheck {}
+}
+
+test "drive times that are wrong or missing are refused" {
+  var answer = OldPlanner.plan(coast(), beach_day())
+  match each(0..4) {
+    0 => answer.drive_minutes[2][0] = 49
+    1 => answer.drive_minutes[0][3] = none
+    2 => answer.drive_minutes[1].clear()
+    else => answer.drive_minutes.clear()
+  }
+
+  OldPlanner.plan.answer_next(answer)
+  expect plan(coast(), beach_day()) fails FailedCheck {}
+}
+
+test "there's a plan whenever the lodging can be reached on time" (seed: u64) {
+  (roads, day) = random_trip(seed, 6)
+  match quickest_drive(roads, day.vehicle, day.start, day.lodging) {
+    none => expect plan(roads, day) fails NoPlan.cut_off
+    some(minutes) if day.leave + minutes > day.arrive_by =>
+      expect plan(roads, day) fails NoPlan.too_far(day.leave + minutes)
+    some(_) => expect plan(roads, day).nearest_next.day == day
+  }
+}
