@@ -19,6 +19,8 @@ pub Vehicle is Shown, FromText {
 // A stretch of road between two places, which can be driven both ways.
 pub data Road { name: Text, from: Text, to: Text, minutes: u16, closed_to: List<Vehicle> = [] }
 
+pub fn Road.touches(self, place: Str) -> Bool { place == @from or place == @to }
+
 // Returns where the road leads from one of its ends.
 pub fn Road.other_end(self, place: Str) -> Text {
   if place == @from { @to } else { @from }
