@@ -1,7 +1,9 @@
 // Roads and days for the tests of several modules.
 import random
 import ./days { Day, Sight }
+import ./old_planner { OldPlanner }
 import ./roads { Road, Vehicle }
+import ./trips { Trip }
 
 // From Town, a car has to go round by Falls to reach Beach, and can't reach Hut at all.
 pub fn coast() -> List<Road> {
@@ -92,4 +94,34 @@ pub fn quickest_drive(roads: [Road], vehicle: Vehicle?, from: Str, to: Str) -> I
   }
 
   best.get(to)
+}
+
+pub fn trip_on(roads: [Road], day: Day) -> Trip {
+  Trip.of(day, OldPlanner.plan(roads, day).drive_minutes) else panic("the drive times are whole")
+}
+
+// Returns the sights that can be reached, in a random order.
+pub fn shuffled_sights(trip: Trip, seed: u64) -> List<Size> {
+  var sights = List<Size>(), rng = random.new(seed)
+  for sight in 0..trip.day.sights.size {
+    if trip.can_reach(sight) { sights.push(sight) }
+  }
+
+  rng.shuffle(edit sights)
+  sights
+}
+
+// A plain model of the rules for an order of stops, which waits a minute at a time.
+pub fn fits(trip: Trip, stops: [Size]) -> Bool {
+  var here = trip.start(), now: Int = trip.day.leave
+  for stop in stops {
+    sight = trip.day.sights[stop]
+    now += trip.drive(here, stop)
+    while sight.outdoor and now < trip.day.sunrise { now += 1 }
+    now += sight.minutes
+    if sight.outdoor and now > trip.day.sunset { return false }
+    here = stop
+  }
+
+  now + trip.drive(here, trip.lodging()) <= trip.day.arrive_by
 }

@@ -1,0 +1,26 @@
+import ./samples { fits, random_trip, shuffled_sights, trip_on }
+
+test "a tour fits just when the plain model says so" (seed: u64) {
+  (roads, day) = random_trip(seed, 5)
+  trip = trip_on(roads, day)
+  if not trip.can_reach(trip.lodging()) { return }
+  order = shuffled_sights(trip, seed)
+  for count in 0..=order.size {
+    expect (Tour.of(trip, order[..count]) is not none) == fits(trip, order[..count])
+  }
+}
+
+test "the quick test of an insertion agrees with the plain model" (seed: u64) {
+  (roads, day) = random_trip(seed, 8)
+  trip = trip_on(roads, day)
+  if not trip.can_reach(trip.lodging()) { return }
+  var tour = Tour.of(trip, []) else return
+  for sight in shuffled_sights(trip, seed) {
+    for at in 0..=tour.stops.size {
+      stops = tour.stops[..at] + [sight] + tour.stops[at..]
+      expect (tour.cost_of_adding(trip, sight, at) is not none) == fits(trip, stops)
+    }
+
+    tour = tour.adding(trip, sight, sight % (tour.stops.size + 1)) else continue
+  }
+}
