@@ -1,0 +1,59 @@
+import ./days { Day, Sight }
+import ./samples {
+  coast, fits, museum, outdoors, random_trip, shuffled_sights, trip_on, winter_day,
+}
+
+fn improved(day: Day, stops: List<Size>) -> List<Size> {
+  trip = trip_on(coast(), day)
+  improve(trip, Tour.of(trip, stops) else panic("the first tour fits")).stops
+}
+
+test "a near, dull sight is dropped for a better one" {
+  expect improved(winter_day([outdoors("Falls", 60, 1), outdoors("Beach", 200, 10)]), [0]) == [1]
+}
+
+test "two good sights beat one that's a little better" {
+  sights = [outdoors("Town", 240, 9), outdoors("Falls", 100, 5), outdoors("Beach", 100, 5)]
+  expect improved(winter_day(sights), [0]).sorted() == [1, 2]
+}
+
+test "an indoor sight is moved into the dark to make room" {
+  sights = [museum("Falls", 120, 5), outdoors("Falls", 240, 5)]
+  expect improved(winter_day(sights), [0]) == [1, 0]
+}
+
+test "the same sights are put in the order with the least driving" {
+  sights = [museum("Beach", 10, 1), museum("Town", 10, 1), museum("Falls", 10, 1)]
+  expect improved(Day { ..winter_day(sights), lodging: "Beach" }, [0, 1, 2]) == [1, 2, 0]
+}
+
+// Tries every order that begins with these stops, and returns the best (enjoyment, -driving).
+fn best_possible(trip: Trip, stops: [Size], sights: [Size]) -> (Int, Int) {
+  points = [trip.start()] + stops + [trip.lodging()]
+  var driving = 0
+  for at in 1..points.size { driving += trip.drive(points[at - 1], points[at]) }
+  var best = (stops.sum(stop => Int(trip.day.sights[stop].rating)), -driving)
+  for sight in sights {
+    if stops.has(sight) or not fits(trip, stops + [sight]) { continue }
+    found = best_possible(trip, stops + [sight], sights)
+    if found > best { best = found }
+  }
+
+  best
+}
+
+// The seeds are fixed because the search doesn't promise the best tour on every day.
+test "on 300 sample days, the search does as well as trying every order" {
+  set_time_limit(120s)
+  var days_tried = 0, seed: u64 = 0
+  while days_tried < 300 {
+    seed += 1
+    (roads, day) = random_trip(seed, 9)
+    trip = trip_on(roads, day)
+    if not trip.can_reach(trip.lodging()) { continue }
+    tour = improve(trip, Tour.of(trip, []) else continue)
+    expect (seed, (tour.enjoyment, -tour.driving))
+      == (seed, best_possible(trip, [], shuffled_sights(trip, seed)))
+    days_tried += 1
+  }
+}
