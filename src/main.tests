@@ -3,6 +3,7 @@ import ./old_planner { Answer, OldPlanner }
 
 const example_roads: [u8] = embed "../examples/roads.csv"
 const example_day: [u8] = embed "../examples/day.json"
+const example_plan: [u8] = embed "../examples/plan.txt"
 
 with Env = FakeEnv.new(),
   Fs, Disk = FakeDisk.new(),
@@ -21,7 +22,7 @@ fn only_says(message: Str) -> Bool { Stdout.out == "" and Log.lines == ["dayligh
 
 test "the example's plan is printed" {
   expect run_example() == 0
-  expect Stdout.out.contains("10:10-11:10  Wait for daylight\n11:10-13:40  Visit Reykjadalur")
+  expect Stdout.out == example_plan.utf8_lossy()
 }
 
 test "a lodging that's cut off means no plan" {

@@ -1,12 +1,14 @@
-// Plans a day: asks the old planner, and lets nothing out that hasn't passed the check.
+// Plans a day: asks the old planner, improves on its stops, and checks both itineraries.
 import ./clock { Minute }
 import ./days { Day }
 import ./itinerary { Itinerary, Step }
 import ./old_planner { OldPlanner }
 import ./roads { Road }
+import ./search
+import ./tours { Tour }
 import ./trips { Trip }
 
-pub data Plan { nearest_next: Itinerary }
+pub data Plan { chosen: Itinerary, nearest_next: Itinerary }
 
 // Even with no stops, the day can't end at the lodging on time.
 pub type NoPlan = cut_off | too_far(arrival: Int)
@@ -15,9 +17,12 @@ pub type NoPlan = cut_off | too_far(arrival: Int)
 pub data FailedCheck {}
 
 pub fn plan(roads: [Road], day: Day) -> Plan {
+  claim if succeeds { result.chosen.roads == roads and result.chosen.day == day }
   claim if succeeds {
     result.nearest_next.roads == roads and result.nearest_next.day == day
   }
+
+  claim if succeeds { result.chosen.enjoyment() >= result.nearest_next.enjoyment() }
 
   answer = OldPlanner.plan(roads, day)
   trip = Trip.of(day, answer.drive_minutes) else fail FailedCheck {}
@@ -25,7 +30,13 @@ pub fn plan(roads: [Road], day: Day) -> Plan {
   arrival = day.leave + trip.drive(trip.start(), trip.lodging())
   if arrival > day.arrive_by { fail NoPlan.too_far(arrival) }
 
-  Plan { nearest_next: itinerary_for(roads, trip, answer.order) }
+  nearest_next = itinerary_for(roads, trip, answer.order)
+  first = Tour.of(trip, answer.order) else panic("the stops of a checked itinerary fit the day")
+  tour = search.improve(trip, first)
+  chosen = itinerary_for(roads, trip, tour.stops)
+  if chosen.enjoyment() < nearest_next.enjoyment() { panic("the search keeps its best tour") }
+
+  Plan { chosen, nearest_next }
 }
 
 fn itinerary_for(roads: [Road], trip: Trip, stops: [Size]) -> Itinerary {

@@ -3,8 +3,21 @@ import ./clock { show }
 import ./itinerary { Itinerary, Step }
 import ./planner { Plan }
 
-pub fn text(plan: Plan) -> Text {
-  "{timetable(plan.nearest_next)}\nEnjoyment: {plan.nearest_next.enjoyment()}\n"
+pub fn text(plan: Plan) -> Text { "{timetable(plan.chosen)}\n{totals(plan)}" }
+
+fn totals(plan: Plan) -> Text {
+  "Enjoyment with this plan: {summary(plan.chosen)}\n"
+    + "With the old nearest-next planner: {summary(plan.nearest_next)}\n"
+}
+
+fn summary(itinerary: Itinerary) -> Text {
+  var names = List<Text>()
+  for step in itinerary.steps {
+    if step.action is :visit(index) { names.push(itinerary.day.sights[index].name) }
+  }
+
+  stops = if names.is_empty() { "no stops" } else { names.join(", ") }
+  "{itinerary.enjoyment()} ({stops})"
 }
 
 fn timetable(itinerary: Itinerary) -> Text {

@@ -10,7 +10,7 @@ exit_code() {
 }
 
 "$PROGRAM" "$examples/roads.csv" "$examples/day.json" > out
-grep -q 'At the lodging in Hella, due by 19:00' out
+diff "$examples/plan.txt" out
 
 exit_code "$examples/roads.csv" missing.json
 test "$(cat code)" = 2
