@@ -115,6 +115,11 @@ pub fn Itinerary.visits(self, sight: Int) -> Bool {
   @steps.any(step => step.action is :visit(visited) and visited == sight)
 }
 
+// Returns the sights that are visited, in order.
+pub fn Itinerary.stops(self) -> List<Size> {
+  @steps.filter_map(step => if step.action is :visit(sight) { some(sight) } else { none })
+}
+
 // Adds up by sight and not by step, so no rating can count twice.
 pub fn Itinerary.enjoyment(self) -> Int {
   claim result == range_list(0, @day.sights.size).sum(index => {

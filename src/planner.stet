@@ -2,13 +2,16 @@
 import ./clock { Minute }
 import ./days { Day }
 import ./itinerary { Itinerary, Step }
+import ./obstacles { Obstacle }
 import ./old_planner { OldPlanner }
 import ./roads { Road }
 import ./search
 import ./tours { Tour }
 import ./trips { Trip }
 
-pub data Plan { chosen: Itinerary, nearest_next: Itinerary }
+pub data Plan { chosen: Itinerary, nearest_next: Itinerary, omissions: List<Omission> }
+
+pub data Omission { sight: Size, obstacle: Obstacle }
 
 // Even with no stops, the day can't end at the lodging on time.
 pub type NoPlan = cut_off | too_far(arrival: Int)
@@ -23,6 +26,11 @@ pub fn plan(roads: [Road], day: Day) -> Plan {
   }
 
   claim if succeeds { result.chosen.enjoyment() >= result.nearest_next.enjoyment() }
+  claim if succeeds {
+    every sight in 0..day.sights.size {
+      result.chosen.visits(sight) != result.omissions.any(omission => omission.sight == sight)
+    }
+  }
 
   answer = OldPlanner.plan(roads, day)
   trip = Trip.of(day, answer.drive_minutes) else fail FailedCheck {}
@@ -36,7 +44,24 @@ pub fn plan(roads: [Road], day: Day) -> Plan {
   chosen = itinerary_for(roads, trip, tour.stops)
   if chosen.enjoyment() < nearest_next.enjoyment() { panic("the search keeps its best tour") }
 
-  Plan { chosen, nearest_next }
+  Plan { chosen, nearest_next, omissions: omissions_from(chosen, trip) }
+}
+
+fn omissions_from(itinerary: Itinerary, trip: Trip) -> List<Omission> {
+  claim every sight in 0..trip.day.sights.size {
+    itinerary.visits(sight) != result.any(omission => omission.sight == sight)
+  }
+
+  stops = itinerary.stops()
+  var omissions = List<Omission>()
+  for sight in 0..trip.day.sights.size {
+    if itinerary.visits(sight) { continue }
+    obstacle = obstacles.find(itinerary.roads, trip, stops, sight)
+      else panic("the search inserts every sight that fits")
+    omissions.push(Omission { sight, obstacle })
+  }
+
+  omissions
 }
 
 fn itinerary_for(roads: [Road], trip: Trip, stops: [Size]) -> Itinerary {

@@ -66,6 +66,10 @@ test "there's a plan whenever the lodging can be reached on time" (seed: u64) {
     none => expect plan(roads, day) fails NoPlan.cut_off
     some(minutes) if day.leave + minutes > day.arrive_by =>
       expect plan(roads, day) fails NoPlan.too_far(day.leave + minutes)
-    some(_) => expect plan(roads, day).nearest_next.day == day
+    some(_) => {
+      made = plan(roads, day)
+      listed = made.chosen.stops() + made.omissions.map(omission => omission.sight)
+      expect listed.sorted() == [0, 1, 2, 3, 4, 5]
+    }
   }
 }

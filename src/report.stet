@@ -1,9 +1,11 @@
 // Words a plan for the visitor.
 import ./clock { show }
+import ./days { Day }
 import ./itinerary { Itinerary, Step }
+import ./obstacles { Obstacle, Overrun }
 import ./planner { Plan }
 
-pub fn text(plan: Plan) -> Text { "{timetable(plan.chosen)}\n{totals(plan)}" }
+pub fn text(plan: Plan) -> Text { "{timetable(plan.chosen)}\n{totals(plan)}{omissions(plan)}" }
 
 fn totals(plan: Plan) -> Text {
   "Enjoyment with this plan: {summary(plan.chosen)}\n"
@@ -11,11 +13,7 @@ fn totals(plan: Plan) -> Text {
 }
 
 fn summary(itinerary: Itinerary) -> Text {
-  var names = List<Text>()
-  for step in itinerary.steps {
-    if step.action is :visit(index) { names.push(itinerary.day.sights[index].name) }
-  }
-
+  names = itinerary.stops().map(stop => itinerary.day.sights[stop].name)
   stops = if names.is_empty() { "no stops" } else { names.join(", ") }
   "{itinerary.enjoyment()} ({stops})"
 }
@@ -47,4 +45,52 @@ fn instruction(itinerary: Itinerary, step: Step) -> Text {
       "Visit {sight.name} ({setting}, rated {sight.rating})"
     }
   }
+}
+
+// Lists the highest rated first, since those are the ones that the visitor will ask about.
+fn omissions(plan: Plan) -> Text {
+  if plan.omissions.is_empty() { return "" }
+  sights = plan.chosen.day.sights
+  var output = "\nLeft out:\n"
+  for omission in plan.omissions.sorted_by(each => -Int(sights[each.sight].rating)) {
+    sight = sights[omission.sight]
+    output.add("- {sight.name} (rated {sight.rating}): ")
+    output.add("{reason(plan.chosen, omission.sight, omission.obstacle)}.\n")
+  }
+
+  output
+}
+
+fn reason(itinerary: Itinerary, sight: Size, obstacle: Obstacle) -> Text {
+  day = itinerary.day
+  match obstacle {
+    :not_in_table => "{day.sights[sight].place} isn't in the road table"
+    :not_linked => "no road in the table leads there from {day.start}"
+    :closed(roads) => "every way there is closed to a {day.vehicle}: "
+      + roads.map(road => "road {road.name} between {road.from} and {road.to}").join(", ")
+    :out_of_reach(overrun) => "even as the only stop, {consequence(day, sight, overrun)}"
+    :no_room(at, overrun) => {
+      position = if at == 0 {
+        "as the first stop"
+      } else {
+        "after {day.sights[itinerary.stops()[at - 1]].name}"
+      }
+
+      "at best, {position}, {consequence(day, sight, overrun)}"
+    }
+  }
+}
+
+fn consequence(day: Day, added: Size, overrun: Overrun) -> Text {
+  var effects = List<Text>()
+  if overrun.in_the_dark is some(dark) {
+    visit = if dark.sight == added { "it" } else { day.sights[dark.sight].name }
+    effects.push("{visit} would end {dark.minutes} min after sunset")
+  }
+
+  if overrun.minutes_late > 0 {
+    effects.push("you would reach the lodging {overrun.minutes_late} min late")
+  }
+
+  effects.join(", and ")
 }

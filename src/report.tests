@@ -1,0 +1,36 @@
+import ./roads { Road }
+import ./samples { coast, museum, outdoors, winter_day }
+
+test "a day with no sights and no driving" {
+  expect text(planner.plan(coast(), winter_day([]))) == """
+    From Town to Town by car, with daylight from 11:00 to 15:00
+
+    09:00        At the lodging in Town, due by 18:00
+
+    Enjoyment with this plan: 0 (no stops)
+    With the old nearest-next planner: 0 (no stops)
+
+    """
+}
+
+test "nothing is listed as left out when every sight fits" {
+  expect not text(planner.plan(coast(), winter_day([outdoors("Falls", 60, 1)]))).contains("Left")
+}
+
+test "the obstacles that the example doesn't have" {
+  roads = coast() + [Road { name: "9", from: "Isle", to: "Cape", minutes: 5 }]
+  day = winter_day([
+    outdoors("Falls", 240, 9),
+    outdoors("Fals", 10, 1),
+    outdoors("Isle", 10, 2),
+    museum("Falls", 170, 3),
+    museum("Town", 541, 4),
+  ])
+  expect text(planner.plan(roads, day)).cut_text("Left out:\n").1 == """
+    - Town museum (rated 4): even as the only stop, you would reach the lodging 1 min late.
+    - Falls museum (rated 3): at best, after Falls, you would reach the lodging 10 min late.
+    - Isle (rated 2): no road in the table leads there from Town.
+    - Fals (rated 1): Fals isn't in the road table.
+
+    """
+}
