@@ -12,9 +12,9 @@ Day = namedtuple("Day", "start leave lodging arrive_by sunrise sunset sights")
 
 
 class RoadMap:
-    """The roads that are open to one vehicle. With no vehicle, every road counts as open."""
+    """The roads that are open to one vehicle."""
 
-    def __init__(self, roads, vehicle=None):
+    def __init__(self, roads, vehicle):
         self.exits = defaultdict(list)
         for index, road in enumerate(roads):
             if vehicle not in road.closed_to:

@@ -15,7 +15,7 @@ pub port OldPlanner {
   plan(roads: [Road], day: Day) readonly -> Answer fails glue.LibraryError
 
   // Returns the quickest drive between each pair of places, as indexes into `roads`, or none if
-  // there's no way. With no vehicle, every road counts as open.
-  routes(roads: [Road], vehicle: Vehicle?, legs: [(Text, Text)]) readonly -> List<List<Size>?>
+  // there's no way.
+  routes(roads: [Road], vehicle: Vehicle, legs: [(Text, Text)]) readonly -> List<List<Size>?>
     fails glue.LibraryError
 }

@@ -11,7 +11,7 @@ test "a route depends on the vehicle" {
   legs: List<(Text, Text)> = [("Town", "Hut"), ("Town", "Beach"), ("Town", "Town")]
   expect OldPlanner.routes(coast(), :car, legs) == [none, some([0, 1]), some([])]
   expect OldPlanner.routes(coast(), :bus, legs) == [none, some([2]), some([])]
-  expect OldPlanner.routes(coast(), none, legs) == [some([2, 3]), some([2]), some([])]
+  expect OldPlanner.routes(coast(), :four_by_four, legs) == [some([2, 3]), some([2]), some([])]
 }
 
 test "the drive times are the quickest by open roads" (seed: u64) {

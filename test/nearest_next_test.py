@@ -34,8 +34,8 @@ class Drives(unittest.TestCase):
         self.assertEqual(times["Beach"], {"Town": 50, "Falls": 30, "Beach": 0, "Hut": None})
         self.assertIsNone(RoadMap(ROADS, "car").route("Town", "Hut"))
 
-    def test_with_no_vehicle_every_road_is_open(self):
-        self.assertEqual(RoadMap(ROADS).route("Town", "Hut"), [2, 3])
+    def test_a_road_is_open_to_vehicles_that_it_does_not_name(self):
+        self.assertEqual(RoadMap(ROADS, "truck").route("Town", "Hut"), [2, 3])
 
 
 class Plans(unittest.TestCase):
