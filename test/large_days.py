@@ -1,0 +1,104 @@
+#!/usr/bin/env python3
+"""Runs the built program, $PROGRAM, on large days, and follows each itinerary as it's printed."""
+
+import json
+import os
+import random
+import re
+import subprocess
+import time
+
+
+def minute_of(text):
+    return int(text[:2]) * 60 + int(text[3:])
+
+
+def make_roads(rng, side, longest):
+    """Returns a square grid as {name: (ends, minutes, closed_to)}, with the first row open."""
+    roads = {}
+    for y in range(side):
+        for x in range(side):
+            for to_x, to_y in [(x + 1, y), (x, y + 1)]:
+                if to_x < side and to_y < side:
+                    closed_to = rng.choice(["car", "all", "bus"] + [""] * 7) if to_y else ""
+                    ends = (f"P{x}-{y}", f"P{to_x}-{to_y}")
+                    roads[f"R{len(roads)}"] = (ends, rng.randint(1, longest), closed_to)
+    return roads
+
+
+def make_day(rng, side, count, longest, hours):
+    leave, sunrise, sunset, arrive_by = hours
+    sights = [
+        {
+            "name": f"S{number}",
+            "place": f"P{rng.randrange(side)}-{rng.randrange(side)}",
+            "minutes": rng.randint(longest // 4 + 1, longest),
+            "rating": rng.randint(1, 10),
+            "outdoor": rng.random() < 0.7,
+        }
+        for number in range(count)
+    ]
+    return {
+        "vehicle": "car", "start": "P0-0", "lodging": f"P{side - 1}-0", "sights": sights,
+        "leave": leave, "sunrise": sunrise, "sunset": sunset, "arrive_by": arrive_by,
+    }
+
+
+def run(roads, day):
+    with open("roads.csv", "w") as file:
+        file.write("road,from,to,minutes,closed_to\n")
+        for name, (ends, minutes, closed_to) in roads.items():
+            file.write(f"{name},{ends[0]},{ends[1]},{minutes},{closed_to}\n")
+    with open("day.json", "w") as file:
+        json.dump(day, file)
+    return subprocess.check_output([os.environ["PROGRAM"], "roads.csv", "day.json"], text=True)
+
+
+def follow(output, roads, day):
+    """Checks the rules against the printed words, and returns the new and the old total."""
+    unvisited = {sight["name"]: sight for sight in day["sights"]}
+    here, now, total = day["start"], day["leave"], 0
+    for start, end, verb, rest in re.findall(r"^(\S{5})-(\S{5})  (\w+) (.*)$", output, re.M):
+        assert start == now
+        now, minutes = end, minute_of(end) - minute_of(start)
+        if verb == "Drive":
+            _, name, _, there = rest.split()
+            ends, length, closed_to = roads[name]
+            assert {here, there} == set(ends) and minutes == length and closed_to in ("", "bus")
+            here = there
+        elif verb == "Visit":
+            sight = unvisited.pop(rest.split()[0])
+            assert here == sight["place"] and minutes == sight["minutes"]
+            assert not sight["outdoor"] or day["sunrise"] <= start < end <= day["sunset"]
+            total += sight["rating"]
+        else:
+            assert verb == "Wait" and end == day["sunrise"]
+    assert here == day["lodging"] and now <= day["arrive_by"]
+    assert f"\n{now}        At the lodging in {here}," in output
+    assert sorted(re.findall(r"^- (\w+) ", output, re.M)) == sorted(unvisited)
+    new, old = map(int, re.findall(r"(?:this plan|planner): (\d+)", output))
+    assert total == new >= old
+    return new, old
+
+
+WINTER = ("08:00", "11:10", "15:55", "20:00")
+SUMMER = ("06:00", "02:55", "24:04", "25:00")
+
+
+def main():
+    rng = random.Random(1)
+    for side, longest_road, count, longest_visit, hours in [
+        (8, 40, 30, 90, WINTER),
+        (50, 6, 500, 90, WINTER),
+        (20, 4, 200, 10, SUMMER),
+    ]:
+        roads = make_roads(rng, side, longest_road)
+        day = make_day(rng, side, count, longest_visit, hours)
+        began = time.monotonic()
+        new, old = follow(run(roads, day), roads, day)
+        print(f"{count} sights, {len(roads)} roads: {new} against {old}, in {time.monotonic() - began:.1f} s")
+        assert new > old
+
+
+if __name__ == "__main__":
+    main()
