@@ -15,3 +15,22 @@
 5. I can follow the plan: each step starts where the last one ended, and gets its full time.
 6. The new plan is never less enjoyable than the old planner's.
 7. Every sight that I listed is either in the plan, or I'm told what really keeps it out.
+
+## Other rules that a user would notice
+- The day begins at `leave`. Someone who reaches an outdoor sight before sunrise waits there.
+- A visit may begin exactly at sunrise and end exactly at sunset, and the lodging may be reached
+  exactly at `arrive_by`. No margin is added.
+- Of two plans with the same enjoyment, the search prefers the one with less driving. The same
+  files always give the same plan.
+- When two sights are equally near, the old planner takes the one that's listed first.
+- Driving past a sight earns nothing.
+- An obstacle is about adding the sight with the other stops kept in their order. It names the
+  position where the larger overrun, past sunset or at the lodging, is least. Omitted sights are
+  listed with the highest rated first.
+- Two sights with the same name, ignoring case, are refused.
+- Two rows for the same road between the same places are refused, so that an old open row can't
+  undo a new closure. So is a word in `closed_to` that isn't known, and an unknown field in the day.
+- Places are matched by their exact spelling. A start or lodging that isn't in the road table is
+  refused, while a sight that isn't there is left out, with that as its obstacle.
+- Times run from 00:00 to 47:59, and there's one span of daylight. Minutes and ratings go up to
+  65,535.
