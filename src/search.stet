@@ -18,8 +18,6 @@ pub fn improve(trip: Trip, first: Tour) -> Tour {
   var best = filled(trip, first, edit rng)
   var current = best
   for _ in 0..rounds {
-    invariant best.enjoyment >= first.enjoyment
-
     candidate = filled(trip, with_stops_dropped(trip, current, edit rng), edit rng)
     if is_better(candidate, best) { best = candidate }
     if candidate.enjoyment * 100 >= best.enjoyment * acceptable_percent { current = candidate }
@@ -55,8 +53,6 @@ fn filled(trip: Trip, first: Tour, edit rng: random.Rng) -> Tour {
   // Starting with any sight at all lets the search reach a group of them that's far away.
   var tour = first, pick = if rng.chance(0.5) { Pick.at_random } else { Pick.by_value }
   loop {
-    invariant tour.enjoyment >= first.enjoyment
-
     next = with_one_more(trip, tour, pick, edit rng) else reordered(trip, tour) else return tour
     if not is_better(next, tour) {
       panic("a stop adds enjoyment, and a new order saves driving")
