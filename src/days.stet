@@ -21,6 +21,11 @@ pub data Day {
   sights: List<Sight>,
 }
 
+// Each stop is an index into the day's sights.
+pub spec fn Day.total_rating(self, stops: [Size]) -> Int {
+  stops.sum(stop => if @sights.get(stop) is some(sight) { Int(sight.rating) } else { 0 })
+}
+
 // `outdoor` has no default, since a wrong guess would send someone out in the dark.
 data SightForm { name: Name, place: Name?, minutes: VisitMinutes, rating: Rating, outdoor: Bool }
 

@@ -1,5 +1,7 @@
 // A day's plan, step by step. Whoever proposes the steps, they become an Itinerary only by passing
 // the check here, which reads the road table and the day and trusts nothing else.
+part proofs/itinerary
+
 import ./clock { Minute }
 import ./days { Day }
 import ./roads { Road }
@@ -115,9 +117,27 @@ pub fn Itinerary.visits(self, sight: Int) -> Bool {
   @steps.any(step => step.action is :visit(visited) and visited == sight)
 }
 
+pub spec fn stops_in(steps: [Step]) -> [Size] {
+  last = steps.last() else return []
+  earlier = stops_in(steps[..steps.size - 1])
+  if last.action is :visit(sight) { earlier + [sight] } else { earlier }
+}
+
 // Returns the sights that are visited, in order.
 pub fn Itinerary.stops(self) -> List<Size> {
-  @steps.filter_map(step => if step.action is :visit(sight) { some(sight) } else { none })
+  claim result == stops_in(@steps)
+  claim every sight in 0..@day.sights.size { result.has(sight) == @visits(sight) }
+  claim every stop in result { stop < @day.sights.size and result.count_of(stop) == 1 }
+
+  proof stops_are_the_visits(@roads, @day, @steps)
+  var stops = List<Size>()
+  for at, step in @steps {
+    invariant stops == stops_in(@steps[..at])
+
+    if step.action is :visit(sight) { stops.push(sight) }
+  }
+
+  stops
 }
 
 // Adds up by sight and not by step, so no rating can count twice.
@@ -126,8 +146,16 @@ pub fn Itinerary.enjoyment(self) -> Int {
     if @visits(index) { Int(@day.sights[index].rating) } else { 0 }
   })
 
+  // The total that's printed is that of the names beside it.
+  claim result == @day.total_rating(stops_in(@steps))
+
+  proof stops_are_the_visits(@roads, @day, @steps)
+  spec stops = stops_in(@steps)
   var total = 0
   for index, sight in @day.sights {
+    invariant total == @day.total_rating(stops.filter(stop => stop < index))
+
+    proof rating_up_to(@day, stops, index)
     if @visits(index) { total += sight.rating }
   }
 

@@ -68,3 +68,13 @@ test "only a visit earns a rating, and driving past doesn't" {
   itinerary = Itinerary.checked(coast(), falls_day(), outing([see_falls(660, 720)] + detour))
   expect itinerary?.enjoyment() == 7
 }
+
+test "the stops are in the order of the visits, and not of the day's list" {
+  beach_first = outing([
+    drive(1, "Falls", "Beach", 630, 660),
+    Step { action: :visit(1), from: "Beach", to: "Beach", start: 660, end: 690 },
+    drive(1, "Beach", "Falls", 690, 720),
+    see_falls(720, 780),
+  ])
+  expect Itinerary.checked(coast(), falls_day(), beach_first)?.stops() == [1, 0]
+}
