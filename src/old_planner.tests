@@ -1,4 +1,4 @@
-import ./samples { coast, outdoors, quickest_drive, random_trip, winter_day }
+import ./samples { coast, modeled_drives, nearest_next, outdoors, random_trip, winter_day }
 
 test "the old planner takes the nearest sight, whatever its rating" {
   day = winter_day([outdoors("Beach", 200, 10), outdoors("Falls", 60, 1), outdoors("Hut", 5, 5)])
@@ -16,11 +16,10 @@ test "a route depends on the vehicle" {
 
 test "the drive times are the quickest by open roads" (seed: u64) {
   (roads, day) = random_trip(seed, 3)
-  points = day.sights.map(sight => sight.place) + [day.start, day.lodging]
-  answer = OldPlanner.plan(roads, day)
-  for row, from in points {
-    for column, to in points {
-      expect answer.drive_minutes[row][column] == quickest_drive(roads, day.vehicle, from, to)
-    }
-  }
+  expect OldPlanner.plan(roads, day).drive_minutes == modeled_drives(roads, day)
+}
+
+test "the old planner's order is the nearest-next rule's" (seed: u64) {
+  (roads, day) = random_trip(seed, 8)
+  expect OldPlanner.plan(roads, day).order == nearest_next(roads, day)
 }

@@ -68,6 +68,7 @@ test "there's a plan whenever the lodging can be reached on time" (seed: u64) {
       expect plan(roads, day) fails NoPlan.too_far(day.leave + minutes)
     some(_) => {
       made = plan(roads, day)
+      expect made.nearest_next.stops() == samples.nearest_next(roads, day)
       listed = made.chosen.stops() + made.omissions.map(omission => omission.sight)
       expect listed.sorted() == [0, 1, 2, 3, 4, 5]
     }

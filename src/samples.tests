@@ -96,6 +96,13 @@ pub fn quickest_drive(roads: [Road], vehicle: Vehicle?, from: Str, to: Str) -> I
   best.get(to)
 }
 
+pub fn modeled_drives(roads: [Road], day: Day) -> List<List<Size?>> {
+  points = day.sights.map(sight => sight.place) + [day.start, day.lodging]
+  points.map(
+    from => points.map(to => quickest_drive(roads, day.vehicle, from, to).map(n => Size(n)))
+  )
+}
+
 pub fn trip_on(roads: [Road], day: Day) -> Trip {
   Trip.of(day, OldPlanner.plan(roads, day).drive_minutes) else panic("the drive times are whole")
 }
@@ -124,4 +131,25 @@ pub fn fits(trip: Trip, stops: [Size]) -> Bool {
   }
 
   now + trip.drive(here, trip.lodging()) <= trip.day.arrive_by
+}
+
+// The nearest-next rule as NOTES.md words it, on the plain model's drive times.
+pub fn nearest_next(roads: [Road], day: Day) -> List<Size> {
+  trip = Trip.of(day, modeled_drives(roads, day)) else panic("the drive times are whole")
+  var order = List<Size>()
+  if not trip.can_reach(trip.lodging()) { return order }
+  loop {
+    here = order.last() else trip.start()
+    var nearest: Size? = none
+    for sight in 0..day.sights.size {
+      if order.has(sight) or not trip.can_reach(sight) or not fits(trip, order + [sight]) {
+        continue
+      }
+
+      if nearest is some(other) and trip.drive(here, other) <= trip.drive(here, sight) { continue }
+      nearest = sight
+    }
+
+    order.push(nearest else return order)
+  }
 }
