@@ -1,7 +1,7 @@
 // Plans a day: asks the old planner, improves on its stops, and checks both itineraries.
 import ./clock { Minute }
 import ./days { Day }
-import ./itinerary { Itinerary, Step }
+import ./itinerary { Itinerary, Step, stops_in }
 import ./obstacles { Obstacle }
 import ./old_planner { OldPlanner }
 import ./roads { Road }
@@ -42,7 +42,6 @@ pub fn plan(roads: [Road], day: Day) -> Plan {
   first = Tour.of(trip, answer.order) else panic("the stops of a checked itinerary fit the day")
   tour = search.improve(trip, first)
   chosen = itinerary_for(roads, trip, tour.stops)
-  if chosen.enjoyment() < nearest_next.enjoyment() { panic("the search keeps its best tour") }
 
   Plan { chosen, nearest_next, omissions: omissions_from(chosen, trip) }
 }
@@ -66,6 +65,7 @@ fn omissions_from(itinerary: Itinerary, trip: Trip) -> List<Omission> {
 
 fn itinerary_for(roads: [Road], trip: Trip, stops: [Size]) -> Itinerary {
   claim if succeeds { result.roads == roads and result.day == trip.day }
+  claim if succeeds { stops_in(result.steps) == stops }
 
   if stops.any(stop => stop >= trip.day.sights.size or not trip.can_reach(stop)) {
     fail FailedCheck {}
@@ -85,11 +85,22 @@ fn itinerary_for(roads: [Road], trip: Trip, stops: [Size]) -> Itinerary {
 // Times each road and each visit. Returns none if a route is missing, or doesn't take the time that
 // the stops were chosen by.
 fn steps_along(roads: [Road], trip: Trip, points: [Size], routes: [List<Size>?]) -> List<Step>? {
+  proved require points.size >= 2
+  proved require every at in 1..points.size {
+    (points[at] == trip.lodging()) == (at == points.size - 1)
+  }
+
+  claim if result is some(made) { stops_in(made) == points[1..points.size - 1] }
+
   var steps = List<Step>(), here: Text = trip.day.start, now: Minute = trip.day.leave
   for leg, point in points[1..] {
+    invariant leg < points.size - 1 and stops_in(steps) == points[1..leg + 1]
+
     route = try try routes.get(leg)
     due = now + trip.drive(points[leg], point)
     for index in route {
+      invariant stops_in(steps) == points[1..leg + 1]
+
       road = try roads.get(index)
       to = road.other_end(here)
       end = try Minute.of(now + road.minutes)

@@ -11,7 +11,8 @@ const most_dropped_at_once = 8
 const acceptable_percent = 85
 
 pub fn improve(trip: Trip, first: Tour) -> Tour {
-  claim result.enjoyment >= first.enjoyment
+  proved require first.is_rated_for(trip)
+  claim result.is_rated_for(trip) and result.enjoyment >= first.enjoyment
 
   // The seed is fixed, so that the same request always gets the same plan.
   var rng = random.new(1)
@@ -33,6 +34,9 @@ fn is_better(tour: Tour, other: Tour) -> Bool {
 
 // Drops either a run of stops, which frees a part of the day, or scattered ones.
 fn with_stops_dropped(trip: Trip, tour: Tour, edit rng: random.Rng) -> Tour {
+  proved require tour.is_rated_for(trip)
+  claim result.is_rated_for(trip)
+
   if tour.stops.is_empty() { return tour }
   var stops = tour.stops
   count = rng.between(1, min(stops.size, most_dropped_at_once))
@@ -48,17 +52,13 @@ fn with_stops_dropped(trip: Trip, tour: Tour, edit rng: random.Rng) -> Tour {
 
 // Inserts and reorders until neither helps.
 fn filled(trip: Trip, first: Tour, edit rng: random.Rng) -> Tour {
-  claim result.enjoyment >= first.enjoyment
+  proved require first.is_rated_for(trip)
+  claim result.is_rated_for(trip) and result.enjoyment >= first.enjoyment
 
   // Starting with any sight at all lets the search reach a group of them that's far away.
   var tour = first, pick = if rng.chance(0.5) { Pick.at_random } else { Pick.by_value }
   loop {
-    next = with_one_more(trip, tour, pick, edit rng) else reordered(trip, tour) else return tour
-    if not is_better(next, tour) {
-      panic("a stop adds enjoyment, and a new order saves driving")
-    }
-
-    tour = next
+    tour = with_one_more(trip, tour, pick, edit rng) else reordered(trip, tour) else return tour
     pick = :by_value
   }
 }
@@ -68,6 +68,9 @@ type Pick = by_value | at_random
 // Returns none if no sight fits anywhere. A sight's value is its rating for the time that it takes,
 // blurred so that each round tries something new.
 fn with_one_more(trip: Trip, tour: Tour, pick: Pick, edit rng: random.Rng) -> Tour? {
+  proved require tour.is_rated_for(trip)
+  claim if result is some(longer) { longer.is_rated_for(trip) and is_better(longer, tour) }
+
   var is_visited = List.filled(trip.day.sights.size, false)
   for stop in tour.stops { is_visited[stop] = true }
 
@@ -95,6 +98,8 @@ fn with_one_more(trip: Trip, tour: Tour, pick: Pick, edit rng: random.Rng) -> To
 // Returns the same stops with less driving, by moving one of them or turning a run of them around,
 // or none if no such change fits the day.
 fn reordered(trip: Trip, tour: Tour) -> Tour? {
+  claim if result is some(shorter) { shorter.is_rated_for(trip) and is_better(shorter, tour) }
+
   points = [trip.start()] + tour.stops + [trip.lodging()]
   for first in 1..points.size - 1 {
     for last in first + 1..points.size - 1 {

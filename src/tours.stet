@@ -12,8 +12,15 @@ pub type Tour {
 // Arriving by `latest_arrival` leaves time for the rest of the tour.
 data Gap { from: Size, to: Size, departure: Int, latest_arrival: Int }
 
+// The search compares tours by `enjoyment`, so it has to be the total that would be printed.
+pub spec fn Tour.is_rated_for(self, trip: Trip) -> Bool {
+  @enjoyment == trip.day.total_rating(@stops)
+}
+
 // Returns none if these stops don't fit the day in this order.
 pub fn Tour.of(trip: Trip, take stops: List<Size>) -> Tour? {
+  claim if result is some(tour) { tour.stops == old stops and tour.is_rated_for(trip) }
+
   day = trip.day
   var gaps = List<Gap>(), here = trip.start(), now: Int = day.leave, driving = 0
   for stop in stops {
@@ -57,5 +64,9 @@ pub fn Tour.cost_of_adding(self, trip: Trip, sight: Size, at: Size) -> Int? {
 }
 
 pub fn Tour.adding(self, trip: Trip, sight: Size, at: Size) -> Tour? {
+  claim if result is some(longer) {
+    longer.is_rated_for(trip) and longer.enjoyment > trip.day.total_rating(@stops)
+  }
+
   Tour.of(trip, @stops[..at] + [sight] + @stops[at..])
 }
