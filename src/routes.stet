@@ -1,0 +1,154 @@
+// Says what the quickest drive between two places is, from the road table alone. The old planner's
+// drive times are checked against this.
+part proofs/routes
+
+import ./roads { Road }
+
+// Roads, in the order that they're driven.
+pub spec data Route { roads: List<Road> }
+
+pub spec fn Route.minutes(self) -> Int { @roads.sum(road => Int(road.minutes)) }
+
+// The route leads from one place to the other, and keeps to these roads.
+pub spec fn Route.leads(self, roads: [Road], from: Str, to: Str) -> Bool {
+  decreases @roads.size
+
+  last = @roads.last() else return from == to
+  earlier = Route { roads: @roads[..@roads.size - 1] }
+  roads.has(last)
+    and ((last.to == to and earlier.leads(roads, from, last.from))
+      or (last.from == to and earlier.leads(roads, from, last.to)))
+}
+
+pub spec fn can_drive_in(roads: [Road], from: Str, to: Str, minutes: Int) -> Bool {
+  opaque
+  any route: Route { route.leads(roads, from, to) and route.minutes() == minutes }
+}
+
+// Some route takes this long, and none is quicker. It's none just if there's no route at all.
+pub spec fn is_quickest(roads: [Road], from: Str, to: Str, minutes: Size?) -> Bool {
+  opaque
+  (if minutes is some(least) { can_drive_in(roads, from, to, least) } else { true })
+    and every route: Route {
+      if route.leads(roads, from, to) { minutes is some(least) and least <= route.minutes() }
+    }
+}
+
+// Roads with their places numbered, so that a search doesn't have to look up any names.
+pub type Network {
+  pub readonly roads: List<Road>,
+  numbers: Map<Text, Size>,
+  names: List<Text>,
+  exits: List<List<Exit>>,
+}
+  claim is_numbered(@numbers, @names) and @exits.size == @names.size
+  claim exits_are_roads(@roads, @names, @exits)
+  claim every road in @roads { is_among_exits(road, @numbers, @exits) }
+
+data Exit { to: Size, minutes: u16 }
+
+pub fn Network.of(take roads: List<Road>) -> Network {
+  claim result.roads == old roads
+
+  var numbers = Map<Text, Size>(), names = List<Text>()
+  for at, road in roads {
+    invariant is_numbered(numbers, names)
+    invariant every done in roads[..at] { numbers.has(done.from) and numbers.has(done.to) }
+
+    add_place(edit numbers, edit names, road.from)
+    add_place(edit numbers, edit names, road.to)
+  }
+
+  var exits = List.filled(names.size, List<Exit>())
+  for at, road in roads {
+    invariant exits.size == names.size and exits_are_roads(roads, names, exits)
+    invariant every done in roads[..at] { is_among_exits(done, numbers, exits) }
+
+    (from, to) = (numbers[road.from], numbers[road.to])
+    exits[from].push(Exit { to, minutes: road.minutes })
+    exits[to].push(Exit { to: from, minutes: road.minutes })
+  }
+
+  Network { roads, numbers, names, exits }
+}
+
+fn add_place(edit numbers: Map<Text, Size>, edit names: List<Text>, name: Str) {
+  proved require is_numbered(numbers, names)
+  claim is_numbered(numbers, names) and numbers.has(name)
+  claim every other, _ in old numbers { numbers.has(other) }
+
+  if numbers.has(name) { return }
+  numbers[name] = names.size
+  names.push(name)
+}
+
+// Returns the minutes to each destination, or none where no route leads.
+pub fn Network.quickest_drives(self, origin: Str, destinations: [Text]) -> List<Size?> {
+  claim result.size == destinations.size
+  claim every at, place in destinations { is_quickest(@roads, origin, place, result[at]) }
+
+  var drives = List<Size?>()
+  if @numbers.get(origin) is some(start) {
+    minutes = @search(start)
+    for at, place in destinations {
+      invariant drives.size == at
+      invariant every done in 0..at {
+        is_quickest(@roads, origin, destinations[done], drives[done])
+      }
+
+      proof settled_is_quickest(self, start, minutes, place)
+      drives.push(if @numbers.get(place) is some(number) { minutes[number] } else { none })
+    }
+  } else {
+    for at, place in destinations {
+      invariant drives.size == at
+      invariant every done in 0..at {
+        is_quickest(@roads, origin, destinations[done], drives[done])
+      }
+
+      proof no_road_leaves(@roads, origin, place)
+      drives.push(if place == origin { some(0) } else { none })
+    }
+  }
+
+  drives
+}
+
+// Dijkstra's algorithm, which returns the minutes to each place by its number.
+fn Network.search(self, start: Size) -> List<Size?> {
+  proved require start < @names.size
+  claim @is_drivable(start, result) and result[start] == 0
+  claim every place in 0..@names.size { @is_settled(result, place) }
+
+  var minutes = List<Size?>.filled(@names.size, none), waiting = Heap<(Size, Size)>()
+  minutes[start] = 0
+  waiting.push((0, start), is_sooner)
+  proof staying_put(@roads, @names[start])
+  while waiting.pop(is_sooner) is some((so_far, here)) {
+    invariant @is_drivable(start, minutes) and minutes[start] == 0
+    invariant every entry in waiting.items() { entry.1 < minutes.size }
+    invariant every place in 0..minutes.size {
+      @is_settled(minutes, place) or is_waiting(waiting.items(), minutes, place)
+    }
+
+    if minutes[here] != so_far { continue }
+    for at, exit in @exits[here] {
+      invariant @is_drivable(start, minutes) and minutes[start] == 0 and minutes[here] == so_far
+      invariant every entry in waiting.items() { entry.1 < minutes.size }
+      invariant every done in @exits[here][..at] { is_no_shortcut(minutes, so_far, done) }
+      invariant every place in 0..minutes.size {
+        place == here or @is_settled(minutes, place) or is_waiting(waiting.items(), minutes, place)
+      }
+
+      arrival: Size = so_far + exit.minutes
+      if minutes[exit.to] is some(known) and known <= arrival { continue }
+      proof taking_exit(self, start, here, so_far, exit)
+      minutes[exit.to] = arrival
+      waiting.push((arrival, exit.to), is_sooner)
+    }
+  }
+
+  minutes
+}
+
+fn is_sooner(one: (Size, Size), other: (Size, Size)) -> Bool { one.0 < other.0 }
