@@ -21,8 +21,8 @@ pub data DarkVisit { sight: Size, minutes: Int }
 fn Overrun.worst(self) -> Int { max(@in_the_dark?.minutes else 0, @minutes_late) }
 
 // Returns none if nothing keeps the sight from being inserted among these stops.
-pub fn find(roads: [Road], trip: Trip, stops: [Size], sight: Size) -> Obstacle? {
-  if not trip.can_reach(sight) { return road_obstacle(roads, trip, trip.place(sight)) }
+pub fn find(trip: Trip, stops: [Size], sight: Size) -> Obstacle? {
+  if not trip.can_reach(sight) { return road_obstacle(trip, trip.place(sight)) }
   alone = overrun(trip, [sight])
   if alone.worst() > 0 { return :out_of_reach(alone) }
 
@@ -53,7 +53,8 @@ fn overrun(trip: Trip, stops: [Size]) -> Overrun {
 
 // Blames only the roads that lead from where the vehicle can go toward the place, and not a closed
 // road that it could drive around.
-fn road_obstacle(roads: [Road], trip: Trip, place: Str) -> Obstacle {
+fn road_obstacle(trip: Trip, place: Str) -> Obstacle {
+  roads = trip.roads
   if not roads.any(road => road.touches(place)) { return :not_in_table }
   near = linked_to(trip.day.start, roads, road => not road.closed_to.has(trip.day.vehicle))
   if near.has(place) {

@@ -4,7 +4,7 @@ import ./samples { coast, fits, museum, outdoors, quickest_drive, random_trip, t
 // Finds the obstacle to adding the last sight, when the others are visited in the order given.
 fn obstacle_to_last(sights: List<Sight>, roads: List<Road> = coast()) -> Obstacle? {
   stops = List.filled_by(sights.size - 1, index => Size(index))
-  find(roads, trip_on(roads, winter_day(sights)), stops, stops.size)
+  find(trip_on(roads, winter_day(sights)), stops, stops.size)
 }
 
 fn dark(sight: Size, minutes: Int) -> Overrun {
@@ -62,7 +62,7 @@ test "each obstacle is real, to the minute and to the road" (seed: u64) {
   var stops = List<Size>()
   for index, sight in day.sights {
     orders = List.filled_by(stops.size + 1, at => stops[..at] + [index] + stops[at..])
-    match find(roads, trip, stops, index) {
+    match find(trip, stops, index) {
       none => stops = orders.first_where(order => fits(trip, order)) else panic("one fits")
       some(:not_in_table) => expect roads.all(road => not [road.from, road.to].has(sight.place))
       some(:not_linked) => expect quickest_drive(roads, none, day.start, sight.place) is none

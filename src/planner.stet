@@ -33,15 +33,15 @@ pub fn plan(roads: [Road], day: Day) -> Plan {
   }
 
   answer = OldPlanner.plan(roads, day)
-  trip = Trip.of(day, answer.drive_minutes) else fail FailedCheck {}
+  trip = Trip.of(roads, day, answer.drive_minutes) else fail FailedCheck {}
   if not trip.can_reach(trip.lodging()) { fail NoPlan.cut_off }
   arrival = day.leave + trip.drive(trip.start(), trip.lodging())
   if arrival > day.arrive_by { fail NoPlan.too_far(arrival) }
 
-  nearest_next = itinerary_for(roads, trip, answer.order)
+  nearest_next = itinerary_for(trip, answer.order)
   first = Tour.of(trip, answer.order) else panic("the stops of a checked itinerary fit the day")
   tour = search.improve(trip, first)
-  chosen = itinerary_for(roads, trip, tour.stops)
+  chosen = itinerary_for(trip, tour.stops)
 
   Plan { chosen, nearest_next, omissions: omissions_from(chosen, trip) }
 }
@@ -55,16 +55,16 @@ fn omissions_from(itinerary: Itinerary, trip: Trip) -> List<Omission> {
   var omissions = List<Omission>()
   for sight in 0..trip.day.sights.size {
     if itinerary.visits(sight) { continue }
-    obstacle = obstacles.find(itinerary.roads, trip, stops, sight)
-      else panic("the search inserts every sight that fits")
+    obstacle =
+      obstacles.find(trip, stops, sight) else panic("the search inserts every sight that fits")
     omissions.push(Omission { sight, obstacle })
   }
 
   omissions
 }
 
-fn itinerary_for(roads: [Road], trip: Trip, stops: [Size]) -> Itinerary {
-  claim if succeeds { result.roads == roads and result.day == trip.day }
+fn itinerary_for(trip: Trip, stops: [Size]) -> Itinerary {
+  claim if succeeds { result.roads == trip.roads and result.day == trip.day }
   claim if succeeds { stops_in(result.steps) == stops }
 
   if stops.any(stop => stop >= trip.day.sights.size or not trip.can_reach(stop)) {
@@ -77,14 +77,14 @@ fn itinerary_for(roads: [Road], trip: Trip, stops: [Size]) -> Itinerary {
     legs.push((trip.place(points[at - 1]), trip.place(points[at])))
   }
 
-  routes = OldPlanner.routes(roads, trip.day.vehicle, legs)
-  steps = steps_along(roads, trip, points, routes) else fail FailedCheck {}
-  Itinerary.checked(roads, trip.day, steps) else fail FailedCheck {}
+  routes = OldPlanner.routes(trip.roads, trip.day.vehicle, legs)
+  steps = steps_along(trip, points, routes) else fail FailedCheck {}
+  Itinerary.checked(trip.roads, trip.day, steps) else fail FailedCheck {}
 }
 
 // Times each road and each visit. Returns none if a route is missing, or doesn't take the time that
 // the stops were chosen by.
-fn steps_along(roads: [Road], trip: Trip, points: [Size], routes: [List<Size>?]) -> List<Step>? {
+fn steps_along(trip: Trip, points: [Size], routes: [List<Size>?]) -> List<Step>? {
   proved require points.size >= 2
   proved require every at in 1..points.size {
     (points[at] == trip.lodging()) == (at == points.size - 1)
@@ -101,7 +101,7 @@ fn steps_along(roads: [Road], trip: Trip, points: [Size], routes: [List<Size>?])
     for index in route {
       invariant stops_in(steps) == points[1..leg + 1]
 
-      road = try roads.get(index)
+      road = try trip.roads.get(index)
       to = road.other_end(here)
       end = try Minute.of(now + road.minutes)
       steps.push(Step { action: :drive(index), from: here, to, start: now, end })

@@ -43,8 +43,13 @@ test "Python can't take a closed road, even with drive times to match" {
     order: [0],
   })
 
-  OldPlanner.routes.answer_next([some([2]), some([2])])
   expect plan(coast(), beach_day()) fails FailedCheck {}
+}
+
+test "Python can't take a closed road that's just as quick as the open ones" {
+  roads = coast() + [Road { name: "F5", from: "Town", to: "Beach", minutes: 50, closed_to: [:car] }]
+  OldPlanner.routes.answer_next([some([4]), some([4])])
+  expect plan(roads, beach_day()) fails FailedCheck {}
 }
 
 test "drive times that are wrong or missing are refused" {
@@ -58,6 +63,34 @@ test "drive times that are wrong or missing are refused" {
 
   OldPlanner.plan.answer_next(answer)
   expect plan(coast(), beach_day()) fails FailedCheck {}
+}
+
+// Has Python give this time for the drive between two points, in both directions.
+fn misreport(roads: [Road], day: Day, one: Size, other: Size, minutes: Size?) {
+  var answer = OldPlanner.plan(roads, day)
+  answer.drive_minutes[one][other] = minutes
+  answer.drive_minutes[other][one] = minutes
+  OldPlanner.plan.answer_next(Answer { ..answer, order: [] })
+}
+
+test "Python's word isn't enough to say that there's no plan" {
+  day = Day { ..winter_day([]), lodging: "Beach" }
+  misreport(coast(), day, 0, 1, each<Size?>(none, 600))
+  expect plan(coast(), day) fails FailedCheck {}
+}
+
+test "a wrong time for a drive that no plan takes can't become an obstacle" {
+  day = winter_day([outdoors("Beach", 60, 5)])
+  misreport(coast(), day, 0, 1, each<Size?>(600, none, 1 << 56))
+  expect plan(coast(), day) fails FailedCheck {}
+}
+
+test "any one drive time that's wrong is refused" (seed: u64, one: u8, other: u8, minutes: Size?) {
+  (roads, day) = random_trip(seed, 4)
+  (from, to) = (Size(one % 6), Size(other % 6))
+  if samples.modeled_drives(roads, day)[from][to] == minutes { return }
+  misreport(roads, day, from, to, minutes)
+  expect plan(roads, day) fails FailedCheck {}
 }
 
 test "there's a plan whenever the lodging can be reached on time" (seed: u64) {

@@ -19,6 +19,10 @@ pub Vehicle is Shown, FromText {
 // A stretch of road between two places, which can be driven both ways.
 pub data Road { name: Text, from: Text, to: Text, minutes: u16, closed_to: List<Vehicle> = [] }
 
+pub spec fn open_roads(roads: [Road], vehicle: Vehicle) -> [Road] {
+  roads.filter(road => not road.closed_to.has(vehicle))
+}
+
 pub fn Road.touches(self, place: Str) -> Bool { place == @from or place == @to }
 
 // Returns where the road leads from one of its ends.

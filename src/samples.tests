@@ -104,7 +104,8 @@ pub fn modeled_drives(roads: [Road], day: Day) -> List<List<Size?>> {
 }
 
 pub fn trip_on(roads: [Road], day: Day) -> Trip {
-  Trip.of(day, OldPlanner.plan(roads, day).drive_minutes) else panic("the drive times are whole")
+  Trip.of(roads, day, OldPlanner.plan(roads, day).drive_minutes)
+    else panic("the drive times are right")
 }
 
 // Returns the sights that can be reached, in a random order.
@@ -135,7 +136,7 @@ pub fn fits(trip: Trip, stops: [Size]) -> Bool {
 
 // The nearest-next rule as NOTES.md words it, on the plain model's drive times.
 pub fn nearest_next(roads: [Road], day: Day) -> List<Size> {
-  trip = Trip.of(day, modeled_drives(roads, day)) else panic("the drive times are whole")
+  trip = Trip.of(roads, day, modeled_drives(roads, day)) else panic("the drive times are right")
   var order = List<Size>()
   if not trip.can_reach(trip.lodging()) { return order }
   loop {

@@ -1,30 +1,79 @@
 // A day together with the old planner's drive times, which is all that it takes to time an order of
 // stops. A point is an index: first the day's sights, then its start, then its lodging.
 import ./days { Day }
+import ./roads { Road, open_roads }
+import ./routes { Network, is_quickest }
 
-pub type Trip { pub readonly day: Day, drive_minutes: List<List<Size?>> }
+pub type Trip {
+  pub readonly roads: List<Road>,
+  pub readonly day: Day,
+  drive_minutes: List<List<Size?>>,
+}
+  claim are_quickest(@roads, @day, @drive_minutes)
 
-// Returns none unless there's a drive between every two points that can be reached from the start.
-pub fn Trip.of(take day: Day, take drive_minutes: List<List<Size?>>) -> Trip? {
-  claim if result is some(trip) { trip.day == old day }
+pub spec fn are_quickest(roads: [Road], day: Day, drive_minutes: [List<Size?>]) -> Bool {
+  drive_minutes.size == day.sights.size + 2
+    and every from, row in drive_minutes { is_quickest_from(roads, day, from, row) }
+}
 
-  count = day.sights.size + 2
-  if drive_minutes.size != count or drive_minutes.any(row => row.size != count) { return none }
-  trip = Trip { day, drive_minutes }
-  for from, row in trip.drive_minutes {
-    for to, minutes in row {
-      if minutes is none and trip.can_reach(from) and trip.can_reach(to) { return none }
-    }
+spec fn is_quickest_from(roads: [Road], day: Day, from: Int, row: [Size?]) -> Bool {
+  row.size == day.sights.size + 2 and every to, minutes in row {
+    is_quickest(open_roads(roads, day.vehicle), place_of(day, from), place_of(day, to), minutes)
+  }
+}
+
+pub spec fn place_of(day: Day, point: Int) -> Str {
+  if day.sights.get(point) is some(sight) { return sight.place }
+  if point == day.sights.size { day.start } else { day.lodging }
+}
+
+// Returns none unless every drive time is the quickest by open roads. Even a drive that no plan
+// takes matters, since it may be given as the reason for leaving a sight out.
+pub fn Trip.of(roads: [Road], day: Day, take drive_minutes: List<List<Size?>>) -> Trip? {
+  claim (result is not none) == are_quickest(roads, day, old drive_minutes)
+  claim if result is some(trip) { trip.roads == roads and trip.day == day }
+
+  network = Network.of(roads.filter(road => not road.closed_to.has(day.vehicle)))
+  places = day.sights.map(sight => sight.place) + [day.start, day.lodging]
+  prove network.roads == open_roads(roads, day.vehicle)
+  prove every point, place in places { place == place_of(day, point) }
+  if drive_minutes.size != places.size { return none }
+  for from, row in drive_minutes {
+    invariant every done in 0..from { is_quickest_from(roads, day, done, drive_minutes[done]) }
+
+    quickest = network.quickest_drives(places[from], places)
+    prove is_quickest_from(roads, day, from, quickest)
+    proof one_row_is_quickest(roads, day, from, row, quickest)
+    if row != quickest { return none }
   }
 
-  if not trip.can_reach(trip.start()) { return none }
-  trip
+  Trip { roads, day, drive_minutes }
+}
+
+// There's only one right answer, so a row that differs from a right one is wrong.
+proof fn one_row_is_quickest(roads: [Road], day: Day, from: Int, row: [Size?], other: [Size?]) {
+  require is_quickest_from(roads, day, from, other)
+  claim if is_quickest_from(roads, day, from, row) { row == other }
+
+  if is_quickest_from(roads, day, from, row) {
+    prove every to in 0..row.size { row[to] == other[to] } by {
+      routes.one_time_is_quickest(
+        open_roads(roads, day.vehicle),
+        place_of(day, from),
+        place_of(day, to),
+        row[to],
+        other[to],
+      )
+    }
+  }
 }
 
 pub fn Trip.start(self) -> Size { @day.sights.size }
 pub fn Trip.lodging(self) -> Size { @day.sights.size + 1 }
 
 pub fn Trip.place(self, point: Size) -> Str {
+  claim result == place_of(@day, point)
+
   if point == @start() { return @day.start }
   if point == @lodging() { return @day.lodging }
   @day.sights[point].place

@@ -172,3 +172,8 @@ proof fn no_road_leaves(roads: [Road], origin: Str, to: Str) {
     stays_at(roads, origin, route, to)
   }
 }
+
+pub proof fn one_time_is_quickest(roads: [Road], from: Str, to: Str, one: Size?, other: Size?) {
+  require is_quickest(roads, from, to, one), is_quickest(roads, from, to, other)
+  claim one == other
+}
