@@ -4,7 +4,8 @@ part proofs/itinerary
 
 import ./clock { Minute }
 import ./days { Day }
-import ./roads { Road }
+import ./roads { Road, open_roads }
+import ./routes { can_drive_in, is_quickest }
 
 // Each holds an index, into the road table or the day's sights.
 pub type Action = drive(Size) | visit(Size)

@@ -1,10 +1,11 @@
 // Plans a day: asks the old planner, improves on its stops, and checks both itineraries.
 import ./clock { Minute }
 import ./days { Day }
-import ./itinerary { Itinerary, Step, stops_in }
+import ./itinerary { Itinerary, Step, is_sound, stops_in }
 import ./obstacles { Obstacle }
 import ./old_planner { OldPlanner }
-import ./roads { Road }
+import ./roads { Road, open_roads }
+import ./routes { is_quickest }
 import ./search
 import ./tours { Tour }
 import ./trips { Trip }
@@ -32,8 +33,29 @@ pub fn plan(roads: [Road], day: Day) -> Plan {
     }
   }
 
+  spec open = open_roads(roads, day.vehicle)
+  claim if fails NoPlan.cut_off { is_quickest(open, day.start, day.lodging, none) }
+  claim if fails NoPlan.too_far(arrival) {
+    arrival > day.arrive_by and any minutes: Size {
+      arrival == day.leave + minutes and is_quickest(open, day.start, day.lodging, minutes)
+    }
+  }
+
+  // Nobody is turned away who could have had a day, by any steps at all.
+  claim if fails NoPlan(_) {
+    every steps: List<Step> { not is_sound(roads, day, steps) }
+  }
+
   answer = OldPlanner.plan(roads, day)
   trip = Trip.of(roads, day, answer.drive_minutes) else fail FailedCheck {}
+  spec direct = trip.minutes(trip.start(), trip.lodging())
+  prove is_quickest(open, day.start, day.lodging, direct)
+  prove every steps: List<Step> {
+    if is_sound(roads, day, steps) { direct is some(least) and day.leave + least <= day.arrive_by }
+  } by {
+    itinerary.takes_at_least(roads, day, steps, 0, steps.size, direct)
+  }
+
   if not trip.can_reach(trip.lodging()) { fail NoPlan.cut_off }
   arrival = day.leave + trip.drive(trip.start(), trip.lodging())
   if arrival > day.arrive_by { fail NoPlan.too_far(arrival) }
@@ -46,15 +68,15 @@ pub fn plan(roads: [Road], day: Day) -> Plan {
   Plan { chosen, nearest_next, omissions: omissions_from(chosen, trip) }
 }
 
-fn omissions_from(itinerary: Itinerary, trip: Trip) -> List<Omission> {
+fn omissions_from(chosen: Itinerary, trip: Trip) -> List<Omission> {
   claim every sight in 0..trip.day.sights.size {
-    itinerary.visits(sight) != result.any(omission => omission.sight == sight)
+    chosen.visits(sight) != result.any(omission => omission.sight == sight)
   }
 
-  stops = itinerary.stops()
+  stops = chosen.stops()
   var omissions = List<Omission>()
   for sight in 0..trip.day.sights.size {
-    if itinerary.visits(sight) { continue }
+    if chosen.visits(sight) { continue }
     obstacle =
       obstacles.find(trip, stops, sight) else panic("the search inserts every sight that fits")
     omissions.push(Omission { sight, obstacle })
@@ -77,14 +99,14 @@ fn itinerary_for(trip: Trip, stops: [Size]) -> Itinerary {
     legs.push((trip.place(points[at - 1]), trip.place(points[at])))
   }
 
-  routes = OldPlanner.routes(trip.roads, trip.day.vehicle, legs)
-  steps = steps_along(trip, points, routes) else fail FailedCheck {}
+  drives = OldPlanner.routes(trip.roads, trip.day.vehicle, legs)
+  steps = steps_along(trip, points, drives) else fail FailedCheck {}
   Itinerary.checked(trip.roads, trip.day, steps) else fail FailedCheck {}
 }
 
 // Times each road and each visit. Returns none if a route is missing, or doesn't take the time that
 // the stops were chosen by.
-fn steps_along(trip: Trip, points: [Size], routes: [List<Size>?]) -> List<Step>? {
+fn steps_along(trip: Trip, points: [Size], drives: [List<Size>?]) -> List<Step>? {
   proved require points.size >= 2
   proved require every at in 1..points.size {
     (points[at] == trip.lodging()) == (at == points.size - 1)
@@ -96,7 +118,7 @@ fn steps_along(trip: Trip, points: [Size], routes: [List<Size>?]) -> List<Step>?
   for leg, point in points[1..] {
     invariant leg < points.size - 1 and stops_in(steps) == points[1..leg + 1]
 
-    route = try try routes.get(leg)
+    route = try try drives.get(leg)
     due = now + trip.drive(points[leg], point)
     for index in route {
       invariant stops_in(steps) == points[1..leg + 1]

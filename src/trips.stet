@@ -79,6 +79,10 @@ pub fn Trip.place(self, point: Size) -> Str {
   @day.sights[point].place
 }
 
+pub spec fn Trip.minutes(self, from: Int, to: Int) -> Size? {
+  try (try @drive_minutes.get(from)).get(to)
+}
+
 pub fn Trip.can_reach(self, point: Size) -> Bool { @drive_minutes[@start()][point] is not none }
 
 pub fn Trip.drive(self, from: Size, to: Size) -> Size {
