@@ -20,14 +20,58 @@ pub data DarkVisit { sight: Size, minutes: Int }
 
 fn Overrun.worst(self) -> Int { max(@in_the_dark?.minutes else 0, @minutes_late) }
 
+// This is what the obstacle has to mean, if it's given for leaving the sight out of these stops.
+pub spec fn Obstacle.is_true_of(self, trip: Trip, stops: [Size], sight: Size) -> Bool {
+  is_reached = trip.minutes(trip.day.sights.size, sight) is not none
+  match self {
+    :not_in_table | :not_linked | :closed(_) => not is_reached
+    :out_of_reach(overrun) =>
+      is_reached and trip.minutes_over([sight]) > 0 and overrun.is_true_of(trip, [sight])
+    :no_room(at, overrun) => is_reached
+      and trip.minutes_over([sight]) == 0
+      and at <= stops.size
+      and overrun.is_true_of(trip, inserted(stops, sight, at))
+      and every other in 0..=stops.size {
+        0
+          < trip.minutes_over(inserted(stops, sight, at))
+          <= trip.minutes_over(inserted(stops, sight, other))
+      }
+  }
+}
+
+spec fn Overrun.is_true_of(self, trip: Trip, stops: [Size]) -> Bool {
+  @minutes_late == trip.minutes_late(stops) and is_darkest(@in_the_dark, trip, stops)
+}
+
+spec fn is_darkest(visit: DarkVisit?, trip: Trip, stops: [Size]) -> Bool {
+  dark = visit else return trip.minutes_in_the_dark(stops) == 0
+  0 < dark.minutes == trip.minutes_in_the_dark(stops)
+    and trip.is_outdoors(dark.sight)
+    and any at, stop in stops {
+      stop == dark.sight and trip.end_of(stops[..at + 1]) == trip.day.sunset + dark.minutes
+    }
+}
+
+pub spec fn inserted(stops: [Size], sight: Size, at: Int) -> [Size] {
+  if 0 <= at <= stops.size { stops[..at] + [sight] + stops[at..] } else { stops }
+}
+
 // Returns none if nothing keeps the sight from being inserted among these stops.
 pub fn find(trip: Trip, stops: [Size], sight: Size) -> Obstacle? {
+  claim if result is some(obstacle) { obstacle.is_true_of(trip, stops, sight) }
+  claim if result is none {
+    any at in 0..=stops.size { trip.minutes_over(inserted(stops, sight, at)) == 0 }
+  }
+
   if not trip.can_reach(sight) { return road_obstacle(trip, trip.place(sight)) }
   alone = overrun(trip, [sight])
   if alone.worst() > 0 { return :out_of_reach(alone) }
 
   var tries = List<Overrun>()
   for at in 0..=stops.size {
+    invariant tries.size == at
+    invariant every done, tried in tries { tried.is_true_of(trip, inserted(stops, sight, done)) }
+
     tries.push(overrun(trip, stops[..at] + [sight] + stops[at..]))
   }
 
@@ -36,8 +80,15 @@ pub fn find(trip: Trip, stops: [Size], sight: Size) -> Obstacle? {
 }
 
 fn overrun(trip: Trip, stops: [Size]) -> Overrun {
+  claim result.is_true_of(trip, stops)
+
   var here = trip.start(), now: Int = trip.day.leave, in_the_dark: DarkVisit? = none
-  for stop in stops {
+  for at, stop in stops {
+    invariant here == trip.last_point(stops[..at]) and now == trip.end_of(stops[..at])
+    invariant is_darkest(in_the_dark, trip, stops[..at])
+    invariant in_the_dark is none or trip.day.sunset + trip.minutes_in_the_dark(stops[..at]) <= now
+
+    prove stops[..at + 1][..at] == stops[..at]
     sight = trip.day.sights[stop]
     now = trip.visit_start(stop, now + trip.drive(here, stop)) + sight.minutes
     if sight.outdoor and now > trip.day.sunset {
@@ -54,6 +105,8 @@ fn overrun(trip: Trip, stops: [Size]) -> Overrun {
 // Blames only the roads that lead from where the vehicle can go toward the place, and not a closed
 // road that it could drive around.
 fn road_obstacle(trip: Trip, place: Str) -> Obstacle {
+  claim result is :not_in_table | :not_linked | :closed(_)
+
   roads = trip.roads
   if not roads.any(road => road.touches(place)) { return :not_in_table }
   near = linked_to(trip.day.start, roads, road => not road.closed_to.has(trip.day.vehicle))

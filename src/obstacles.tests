@@ -1,5 +1,7 @@
 import ./days { Day, Sight }
-import ./samples { coast, fits, museum, outdoors, quickest_drive, random_trip, trip_on, winter_day }
+import ./samples {
+  coast, fits, minutes_short, museum, outdoors, quickest_drive, random_trip, trip_on, winter_day,
+}
 
 // Finds the obstacle to adding the last sight, when the others are visited in the order given.
 fn obstacle_to_last(sights: List<Sight>, roads: List<Road> = coast()) -> Obstacle? {
@@ -79,6 +81,7 @@ test "each obstacle is real, to the minute and to the road" (seed: u64) {
       some(:no_room(at, overrun)) => {
         expect fits(trip, [index]) and not orders.any(order => fits(trip, order))
         expect_exact(roads, day, orders[at], overrun)
+        expect orders.find_min_by(order => minutes_short(trip, order)) == at
       }
     }
   }

@@ -120,18 +120,26 @@ pub fn shuffled_sights(trip: Trip, seed: u64) -> List<Size> {
 }
 
 // A plain model of the rules for an order of stops, which waits a minute at a time.
-pub fn fits(trip: Trip, stops: [Size]) -> Bool {
+pub fn fits(trip: Trip, stops: [Size], grace: Int = 0) -> Bool {
   var here = trip.start(), now: Int = trip.day.leave
   for stop in stops {
     sight = trip.day.sights[stop]
     now += trip.drive(here, stop)
     while sight.outdoor and now < trip.day.sunrise { now += 1 }
     now += sight.minutes
-    if sight.outdoor and now > trip.day.sunset { return false }
+    if sight.outdoor and now > trip.day.sunset + grace { return false }
     here = stop
   }
 
-  now + trip.drive(here, trip.lodging()) <= trip.day.arrive_by
+  now + trip.drive(here, trip.lodging()) <= trip.day.arrive_by + grace
+}
+
+// The fewest minutes by which both the sunset and the lodging's hour would have to be put back for
+// the stops to fit.
+pub fn minutes_short(trip: Trip, stops: [Size]) -> Int {
+  var minutes = 0
+  while not fits(trip, stops, minutes) { minutes += 1 }
+  minutes
 }
 
 // The nearest-next rule as NOTES.md words it, on the plain model's drive times.

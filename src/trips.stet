@@ -93,3 +93,42 @@ pub fn Trip.drive(self, from: Size, to: Size) -> Size {
 pub fn Trip.visit_start(self, sight: Size, arrival: Int) -> Int {
   if @day.sights[sight].outdoor { max(arrival, @day.sunrise) } else { arrival }
 }
+
+// The rest is for claims. It times an order of stops in which nobody loses a minute.
+
+pub spec fn Trip.last_point(self, stops: [Size]) -> Int {
+  if stops.last() is some(last) { Int(last) } else { @day.sights.size }
+}
+
+// When the last of these visits ends.
+pub spec fn Trip.end_of(self, stops: [Size]) -> Int {
+  stop = stops.last() else return @day.leave
+  earlier = stops[..stops.size - 1]
+  arrival = @end_of(earlier) + (@minutes(@last_point(earlier), stop) else 0)
+  sight = @day.sights.get(stop) else return arrival
+  (if sight.outdoor and arrival < @day.sunrise { Int(@day.sunrise) } else { arrival })
+    + sight.minutes
+}
+
+pub spec fn Trip.is_outdoors(self, stop: Int) -> Bool {
+  @day.sights.get(stop) is some(sight) and sight.outdoor
+}
+
+// The most that any outdoor visit runs past sunset.
+pub spec fn Trip.minutes_in_the_dark(self, stops: [Size]) -> Int {
+  claim result >= 0
+
+  stop = stops.last() else return 0
+  earlier = @minutes_in_the_dark(stops[..stops.size - 1])
+  if @is_outdoors(stop) { max(earlier, @end_of(stops) - @day.sunset) } else { earlier }
+}
+
+pub spec fn Trip.minutes_late(self, stops: [Size]) -> Int {
+  last_drive = @minutes(@last_point(stops), @day.sights.size + 1) else 0
+  max(@end_of(stops) + last_drive - @day.arrive_by, 0)
+}
+
+// It's 0 just if the stops fit the day.
+pub spec fn Trip.minutes_over(self, stops: [Size]) -> Int {
+  max(@minutes_in_the_dark(stops), @minutes_late(stops))
+}
