@@ -1,6 +1,8 @@
 // Says what keeps a sight out of a tour.
-import ./roads { Road }
-import ./trips { Trip }
+import ./days { Day }
+import ./roads { Road, open_roads }
+import ./routes { Route, is_linked, linked_to }
+import ./trips { Trip, place_of }
 
 pub type Obstacle =
   | not_in_table                // No road touches its place.
@@ -24,7 +26,8 @@ fn Overrun.worst(self) -> Int { max(@in_the_dark?.minutes else 0, @minutes_late)
 pub spec fn Obstacle.is_true_of(self, trip: Trip, stops: [Size], sight: Size) -> Bool {
   is_reached = trip.minutes(trip.day.sights.size, sight) is not none
   match self {
-    :not_in_table | :not_linked | :closed(_) => not is_reached
+    :not_in_table | :not_linked | :closed(_) =>
+      not is_reached and @is_true_of_roads(trip.roads, trip.day, place_of(trip.day, sight))
     :out_of_reach(overrun) =>
       is_reached and trip.minutes_over([sight]) > 0 and overrun.is_true_of(trip, [sight])
     :no_room(at, overrun) => is_reached
@@ -36,6 +39,27 @@ pub spec fn Obstacle.is_true_of(self, trip: Trip, stops: [Size], sight: Size) ->
           < trip.minutes_over(inserted(stops, sight, at))
           <= trip.minutes_over(inserted(stops, sight, other))
       }
+  }
+}
+
+spec fn Obstacle.is_true_of_roads(self, roads: [Road], day: Day, place: Str) -> Bool {
+  is_in_table = any road in roads { road.from == place or road.to == place }
+  open = open_roads(roads, day.vehicle)
+  match self {
+    :not_in_table => not is_in_table
+    :not_linked => is_in_table and not is_linked(roads, day.start, place)
+    :closed(barriers) => is_linked(roads, day.start, place)
+      and (every route: Route {
+        if route.leads(roads, day.start, place) {
+          any road in route.roads { barriers.has(road) }
+        }
+      })
+      and every road in barriers {
+        roads.has(road)
+          and road.closed_to.has(day.vehicle)
+          and is_linked(open, day.start, road.from) != is_linked(open, day.start, road.to)
+      }
+    :out_of_reach(_) | :no_room(_, _) => false
   }
 }
 
@@ -63,7 +87,16 @@ pub fn find(trip: Trip, stops: [Size], sight: Size) -> Obstacle? {
     any at in 0..=stops.size { trip.minutes_over(inserted(stops, sight, at)) == 0 }
   }
 
-  if not trip.can_reach(sight) { return road_obstacle(trip, trip.place(sight)) }
+  if not trip.can_reach(sight) {
+    proof routes.quickest_is_linked(
+      open_roads(trip.roads, trip.day.vehicle),
+      trip.day.start,
+      place_of(trip.day, sight),
+      none,
+    )
+    return road_obstacle(trip.roads, trip.day, trip.place(sight))
+  }
+
   alone = overrun(trip, [sight])
   if alone.worst() > 0 { return :out_of_reach(alone) }
 
@@ -104,33 +137,57 @@ fn overrun(trip: Trip, stops: [Size]) -> Overrun {
 
 // Blames only the roads that lead from where the vehicle can go toward the place, and not a closed
 // road that it could drive around.
-fn road_obstacle(trip: Trip, place: Str) -> Obstacle {
-  claim result is :not_in_table | :not_linked | :closed(_)
+fn road_obstacle(roads: [Road], day: Day, place: Str) -> Obstacle {
+  spec open = open_roads(roads, day.vehicle)
+  proved require not is_linked(open, day.start, place)
+  claim result.is_true_of_roads(roads, day, place)
 
-  roads = trip.roads
   if not roads.any(road => road.touches(place)) { return :not_in_table }
-  near = linked_to(trip.day.start, roads, road => not road.closed_to.has(trip.day.vehicle))
-  if near.has(place) {
-    panic("the old planner finds a drive wherever open roads lead")
-  }
-
-  far = linked_to(place, roads, road => not near.has(road.from) and not near.has(road.to))
+  near = linked_to(roads.filter(road => not road.closed_to.has(day.vehicle)), day.start)
+  beyond = roads.filter(road => not near.has(road.from) and not near.has(road.to))
+  far = linked_to(beyond, place)
   barriers = roads.filter(road => far.has(road.from) != far.has(road.to))
+
+  proof routes.links_to_itself(open, day.start)
+  proof routes.links_to_itself(beyond, place)
+  prove every other in far { not near.has(other) } by {
+    routes.ends_on_a_road(beyond, place, other)
+  }
+
+  prove every road in barriers { near.has(road.from) != near.has(road.to) } by {
+    if beyond.has(road) { routes.links_both_ends(beyond, place, road) }
+  }
+
+  prove every road in barriers { road.closed_to.has(day.vehicle) } by {
+    if open.has(road) { routes.links_both_ends(open, day.start, road) }
+  }
+
+  prove every road in barriers { is_linked(roads, day.start, place) } by {
+    routes.links_to_itself(roads, day.start)
+    routes.links_together(
+      roads,
+      day.start,
+      open,
+      day.start,
+      if near.has(road.from) { road.from } else { road.to },
+    )
+    routes.links_both_ends(roads, day.start, road)
+    routes.links_together(
+      roads,
+      day.start,
+      beyond,
+      place,
+      if far.has(road.from) { road.from } else { road.to },
+    )
+  }
+
+  prove every route: Route {
+    if route.leads(roads, day.start, place) {
+      any road in route.roads { barriers.has(road) }
+    }
+  } by {
+    routes.crosses_the_border(roads, far, route, day.start, place)
+  }
+
   if barriers.is_empty() { :not_linked } else { :closed(barriers) }
-}
-
-fn linked_to(origin: Str, roads: [Road], is_usable: fn(Road) -> Bool) -> Set<Text> {
-  var neighbors = Map<Text, List<Text>>()
-  for road in roads {
-    if not is_usable(road) { continue }
-    neighbors.get_or_insert(road.from, []).push(road.to)
-    neighbors.get_or_insert(road.to, []).push(road.from)
-  }
-
-  var found = Set<Text>(), waiting: List<Text> = [origin]
-  while waiting.pop() is some(place) {
-    if found.add(place) and neighbors.get(place) is some(next) { waiting.extend(next) }
-  }
-
-  found
 }

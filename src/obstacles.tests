@@ -1,4 +1,4 @@
-import ./days { Day, Sight }
+import ./days { Sight }
 import ./samples {
   coast, fits, minutes_short, museum, outdoors, quickest_drive, random_trip, trip_on, winter_day,
 }
@@ -73,6 +73,9 @@ test "each obstacle is real, to the minute and to the road" (seed: u64) {
         expect quickest_drive(roads, none, day.start, sight.place) is not none
         others = roads.filter(road => not barriers.has(road))
         expect quickest_drive(others, none, day.start, sight.place) is none
+        expect barriers.all(road => {
+          quickest_drive(others + [road], none, day.start, sight.place) is not none
+        })
       }
       some(:out_of_reach(overrun)) => {
         expect not orders.any(order => fits(trip, order))

@@ -25,6 +25,11 @@ pub spec fn can_drive_in(roads: [Road], from: Str, to: Str, minutes: Int) -> Boo
   any route: Route { route.leads(roads, from, to) and route.minutes() == minutes }
 }
 
+pub spec fn is_linked(roads: [Road], from: Str, to: Str) -> Bool {
+  opaque
+  any route: Route { route.leads(roads, from, to) }
+}
+
 // Some route takes this long, and none is quicker. It's none just if there's no route at all.
 pub spec fn is_quickest(roads: [Road], from: Str, to: Str, minutes: Size?) -> Bool {
   opaque
@@ -36,7 +41,7 @@ pub spec fn is_quickest(roads: [Road], from: Str, to: Str, minutes: Size?) -> Bo
 
 // Roads with their places numbered, so that a search doesn't have to look up any names.
 pub type Network {
-  pub readonly roads: List<Road>,
+  pub readonly roads: ProofOnly<List<Road>>,
   numbers: Map<Text, Size>,
   names: List<Text>,
   exits: List<List<Exit>>,
@@ -47,8 +52,8 @@ pub type Network {
 
 data Exit { to: Size, minutes: u16 }
 
-pub fn Network.of(take roads: List<Road>) -> Network {
-  claim result.roads == old roads
+pub fn Network.of(roads: [Road]) -> Network {
+  claim result.roads == roads
 
   var numbers = Map<Text, Size>(), names = List<Text>()
   for at, road in roads {
@@ -69,7 +74,7 @@ pub fn Network.of(take roads: List<Road>) -> Network {
     exits[to].push(Exit { to: from, minutes: road.minutes })
   }
 
-  Network { roads, numbers, names, exits }
+  Network { roads: proof_only(roads), numbers, names, exits }
 }
 
 fn add_place(edit numbers: Map<Text, Size>, edit names: List<Text>, name: Str) {
@@ -112,6 +117,31 @@ pub fn Network.quickest_drives(self, origin: Str, destinations: [Text]) -> List<
   }
 
   drives
+}
+
+// Returns every place that these roads lead to.
+pub fn linked_to(roads: [Road], origin: Str) -> Set<Text> {
+  claim every place: Text { result.has(place) == is_linked(roads, origin, place) }
+
+  network = Network.of(roads)
+  places = network.names + [origin]
+  var found = Set<Text>()
+  drives = network.quickest_drives(origin, places)
+  for at, minutes in drives {
+    invariant every place in found { is_linked(roads, origin, place) }
+    invariant every done in places[..at] { found.has(done) or not is_linked(roads, origin, done) }
+
+    proof quickest_is_linked(roads, origin, places[at], minutes)
+    if minutes is not none { found.add(places[at]) }
+  }
+
+  prove every place: Text {
+    if is_linked(roads, origin, place) { places.has(place) }
+  } by {
+    ends_on_a_road(roads, origin, place)
+  }
+
+  found
 }
 
 // Dijkstra's algorithm, which returns the minutes to each place by its number.

@@ -177,3 +177,99 @@ pub proof fn one_time_is_quickest(roads: [Road], from: Str, to: Str, one: Size?,
   require is_quickest(roads, from, to, one), is_quickest(roads, from, to, other)
   claim one == other
 }
+
+pub proof fn quickest_is_linked(roads: [Road], from: Str, to: Str, minutes: Size?) {
+  require is_quickest(roads, from, to, minutes)
+  claim is_linked(roads, from, to) == (minutes is not none)
+}
+
+pub proof fn ends_on_a_road(roads: [Road], from: Str, to: Str) {
+  claim if is_linked(roads, from, to) {
+    from == to or any road in roads { road.from == to or road.to == to }
+  }
+}
+
+pub proof fn links_to_itself(roads: [Road], place: Str) {
+  claim is_linked(roads, place, place)
+
+  staying_put(roads, place)
+}
+
+pub proof fn links_both_ends(roads: [Road], origin: Str, road: Road) {
+  require roads.has(road)
+  claim is_linked(roads, origin, road.from) == is_linked(roads, origin, road.to)
+
+  prove every route: Route {
+    if route.leads(roads, origin, road.from) or route.leads(roads, origin, road.to) {
+      is_linked(roads, origin, road.from) and is_linked(roads, origin, road.to)
+    }
+  } by {
+    longer = Route { roads: route.roads + [road] }
+    prove longer.roads[..longer.roads.size - 1] == route.roads
+    prove longer.leads(roads, origin, road.from) or longer.leads(roads, origin, road.to)
+  }
+}
+
+// Two places that some of the roads link are either both linked to the origin, or neither is.
+pub proof fn links_together(roads: [Road], origin: Str, some_roads: [Road], from: Str, to: Str) {
+  require every road in some_roads { roads.has(road) }
+  require is_linked(some_roads, from, to)
+  claim is_linked(roads, origin, from) == is_linked(roads, origin, to)
+
+  prove every route: Route {
+    if route.leads(some_roads, from, to) {
+      is_linked(roads, origin, from) == is_linked(roads, origin, to)
+    }
+  } by {
+    links_along(roads, origin, some_roads, route, from, to)
+  }
+}
+
+proof fn links_along(
+  roads: [Road],
+  origin: Str,
+  some_roads: [Road],
+  route: Route,
+  from: Str,
+  to: Str,
+) {
+  require every road in some_roads { roads.has(road) }
+  require route.leads(some_roads, from, to)
+  claim is_linked(roads, origin, from) == is_linked(roads, origin, to)
+  decreases route.roads.size
+
+  if route.roads.last() is some(last) {
+    earlier = Route { roads: route.roads[..route.roads.size - 1] }
+    links_along(
+      roads,
+      origin,
+      some_roads,
+      earlier,
+      from,
+      if last.to == to and earlier.leads(some_roads, from, last.from) {
+        last.from
+      } else {
+        last.to
+      },
+    )
+    links_both_ends(roads, origin, last)
+  }
+}
+
+// A route into an area has to cross its border.
+pub proof fn crosses_the_border(roads: [Road], area: Set<Text>, route: Route, from: Str, to: Str) {
+  require route.leads(roads, from, to), not area.has(from), area.has(to)
+  claim any road in route.roads { roads.has(road) and area.has(road.from) != area.has(road.to) }
+  decreases route.roads.size
+
+  if route.roads.last() is some(last) and area.has(last.from) == area.has(last.to) {
+    earlier = Route { roads: route.roads[..route.roads.size - 1] }
+    crosses_the_border(
+      roads,
+      area,
+      earlier,
+      from,
+      if last.to == to and earlier.leads(roads, from, last.from) { last.from } else { last.to },
+    )
+  }
+}
