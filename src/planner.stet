@@ -1,18 +1,36 @@
 // Plans a day: asks the old planner, improves on its stops, and checks both itineraries.
+part proofs/planner
+
 import ./clock { Minute }
 import ./days { Day }
-import ./itinerary { Itinerary, Step, is_sound, stops_in }
+import ./itinerary { Itinerary, Step, is_sound, place_after, stops_in, time_after }
 import ./obstacles { Obstacle }
 import ./old_planner { OldPlanner }
 import ./roads { Road, open_roads }
 import ./routes { is_quickest }
 import ./search
 import ./tours { Tour }
-import ./trips { Trip }
+import ./trips { Trip, place_of }
 
-pub data Plan { chosen: Itinerary, nearest_next: Itinerary, omissions: List<Omission> }
+// The report only takes a Plan, so these claims hold for whatever it prints.
+pub type Plan {
+  pub readonly chosen: Itinerary,
+  pub readonly nearest_next: Itinerary,
+  pub readonly omissions: List<Omission>,
+  trip: ProofOnly<Trip>,
+}
+  claim @chosen.roads == @trip.roads and @chosen.day == @trip.day
+  claim @nearest_next.roads == @trip.roads and @nearest_next.day == @trip.day
+  // The new plan is never less enjoyable than the old planner's.
+  claim @trip.day.total_rating(stops_in(@chosen.steps))
+    >= @trip.day.total_rating(stops_in(@nearest_next.steps))
+  claim every omission in @omissions { omission.is_true_of(@trip, stops_in(@chosen.steps)) }
 
 pub data Omission { sight: Size, obstacle: Obstacle }
+
+spec fn Omission.is_true_of(self, trip: Trip, stops: [Size]) -> Bool {
+  @sight < trip.day.sights.size and @obstacle.is_true_of(trip, stops, @sight)
+}
 
 // Even with no stops, the day can't end at the lodging on time.
 pub type NoPlan = cut_off | too_far(arrival: Int)
@@ -26,7 +44,6 @@ pub fn plan(roads: [Road], day: Day) -> Plan {
     result.nearest_next.roads == roads and result.nearest_next.day == day
   }
 
-  claim if succeeds { result.chosen.enjoyment() >= result.nearest_next.enjoyment() }
   claim if succeeds {
     every sight in 0..day.sights.size {
       result.chosen.visits(sight) != result.omissions.any(omission => omission.sight == sight)
@@ -65,13 +82,15 @@ pub fn plan(roads: [Road], day: Day) -> Plan {
   tour = search.improve(trip, first)
   chosen = itinerary_for(trip, tour.stops)
 
-  Plan { chosen, nearest_next, omissions: omissions_from(chosen, trip) }
+  Plan { chosen, nearest_next, omissions: omissions_from(chosen, trip), trip: proof_only(trip) }
 }
 
 fn omissions_from(chosen: Itinerary, trip: Trip) -> List<Omission> {
   claim every sight in 0..trip.day.sights.size {
     chosen.visits(sight) != result.any(omission => omission.sight == sight)
   }
+
+  claim every omission in result { omission.is_true_of(trip, stops_in(chosen.steps)) }
 
   stops = chosen.stops()
   var omissions = List<Omission>()
@@ -139,4 +158,26 @@ fn steps_along(trip: Trip, points: [Size], drives: [List<Size>?]) -> List<Step>?
   }
 
   steps
+}
+
+// Nobody is talked out of a sight that they could have seen, by any roads and at any times. If it's
+// said to have no room, no itinerary adds it to the plan's stops. Otherwise none visits it at all.
+pub proof fn gives_no_false_excuse(made: Plan, omission: Omission, other: Itinerary) {
+  require made.omissions.has(omission)
+  require other.roads == made.chosen.roads and other.day == made.chosen.day
+
+  spec stops = stops_in(made.chosen.steps)
+  claim if omission.obstacle is :no_room(_, _) {
+    every at in 0..=stops.size {
+      stops_in(other.steps) != stops[..at] + [omission.sight] + stops[at..]
+    }
+  } else {
+    every step in other.steps { step.action != :visit(omission.sight) }
+  }
+
+  prove omission.is_true_of(made.trip, stops)
+  stops_fit(made.trip, other.steps)
+  if other.steps.find_where(step => step.action == :visit(omission.sight)) is some(at) {
+    visit_fits_alone(made.trip, other.steps, at, omission.sight)
+  }
 }

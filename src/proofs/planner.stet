@@ -1,0 +1,80 @@
+part of planner
+
+// Between two points, an itinerary takes at least the trip's drive time.
+proof fn takes_the_drive(trip: Trip, steps: [Step], first: Int, last: Int, from: Int, to: Int) {
+  require is_sound(trip.roads, trip.day, steps), 0 <= first <= last <= steps.size
+  require 0 <= from < trip.day.sights.size + 2, 0 <= to < trip.day.sights.size + 2
+  require place_after(trip.day, steps, first) == place_of(trip.day, from)
+  require place_after(trip.day, steps, last) == place_of(trip.day, to)
+  claim trip.minutes(from, to) is some(least)
+    and time_after(trip.day, steps, first) + least <= time_after(trip.day, steps, last)
+
+  itinerary.takes_at_least(trip.roads, trip.day, steps, first, last, trip.minutes(from, to))
+}
+
+proof fn visit_fits_alone(trip: Trip, steps: [Step], at: Int, sight: Size) {
+  require is_sound(trip.roads, trip.day, steps), 0 <= at < steps.size
+  require steps[at].action == :visit(sight)
+
+  spec start = trip.day.sights.size
+  claim trip.minutes(start, sight) is not none and trip.minutes_over([sight]) == 0
+
+  takes_the_drive(trip, steps, 0, at, start, sight)
+  takes_the_drive(trip, steps, at + 1, steps.size, sight, start + 1)
+  prove trip.end_of([sight]) <= steps[at].end
+}
+
+// The number of steps up to and including the last visit among the first `count`.
+spec fn through_last_visit(steps: [Step], count: Int) -> Int {
+  claim 0 <= result <= max(count, 0)
+  decreases count
+
+  step = steps.get(count - 1) else return 0
+  if step.action is :visit(_) { count } else { through_last_visit(steps, count - 1) }
+}
+
+proof fn visits_end_no_sooner(trip: Trip, steps: [Step], count: Int) {
+  require is_sound(trip.roads, trip.day, steps), 0 <= count <= steps.size
+
+  spec stops = stops_in(steps[..count])
+  spec done = through_last_visit(steps, count)
+  claim 0 <= trip.last_point(stops) <= trip.day.sights.size
+  claim place_after(trip.day, steps, done) == place_of(trip.day, trip.last_point(stops))
+  claim trip.end_of(stops) <= time_after(trip.day, steps, done)
+  claim trip.minutes_in_the_dark(stops) == 0
+
+  decreases count
+
+  if count > 0 {
+    visits_end_no_sooner(trip, steps, count - 1)
+    earlier = stops_in(steps[..count - 1])
+    prove steps[..count][..count - 1] == steps[..count - 1]
+    if steps[count - 1].action is :visit(sight) {
+      prove stops == earlier + [sight] and stops[..stops.size - 1] == earlier
+      takes_the_drive(
+        trip,
+        steps,
+        through_last_visit(steps, count - 1),
+        count - 1,
+        trip.last_point(earlier),
+        sight,
+      )
+      prove trip.end_of(stops) <= steps[count - 1].end
+    }
+  }
+}
+
+proof fn stops_fit(trip: Trip, steps: [Step]) {
+  require is_sound(trip.roads, trip.day, steps)
+  claim trip.minutes_over(stops_in(steps)) == 0
+
+  visits_end_no_sooner(trip, steps, steps.size)
+  takes_the_drive(
+    trip,
+    steps,
+    through_last_visit(steps, steps.size),
+    steps.size,
+    trip.last_point(stops_in(steps)),
+    trip.day.sights.size + 1,
+  )
+}
