@@ -1,16 +1,17 @@
 #!/usr/bin/env python3
-"""Runs the built program, $PROGRAM, on large days, and follows each itinerary as it's printed."""
+"""Runs the built program, $PROGRAM, on large and drawn days, and checks all that it prints."""
 
 import json
 import os
 import random
 import re
 import subprocess
+import sys
 import time
 
+sys.dont_write_bytecode = True
 
-def minute_of(text):
-    return int(text[:2]) * 60 + int(text[3:])
+from plain_model import Model, minute_of
 
 
 def make_roads(rng, side, longest):
@@ -54,8 +55,14 @@ def run(roads, day):
     return subprocess.check_output([os.environ["PROGRAM"], "roads.csv", "day.json"], text=True)
 
 
+def summary(stops):
+    names = ", ".join(sight["name"] for sight in stops) or "no stops"
+    return f"{sum(sight['rating'] for sight in stops)} ({names})"
+
+
 def follow(output, roads, day):
     """Checks the rules against the printed words, and returns the new and the old total."""
+    model, stops = Model(roads, day), []
     unvisited = {sight["name"]: sight for sight in day["sights"]}
     here, now, total = day["start"], day["leave"], 0
     for start, end, verb, rest in re.findall(r"^(\S{5})-(\S{5})  (\w+) (.*)$", output, re.M):
@@ -71,6 +78,7 @@ def follow(output, roads, day):
             assert here == sight["place"] and minutes == sight["minutes"]
             assert not sight["outdoor"] or day["sunrise"] <= start < end <= day["sunset"]
             total += sight["rating"]
+            stops.append(sight)
         else:
             assert verb == "Wait" and end == day["sunrise"]
     assert here == day["lodging"] and now <= day["arrive_by"]
@@ -78,11 +86,42 @@ def follow(output, roads, day):
     assert sorted(re.findall(r"^- (\w+) ", output, re.M)) == sorted(unvisited)
     new, old = map(int, re.findall(r"(?:this plan|planner): (\d+)", output))
     assert total == new >= old
+    assert f"\nEnjoyment with this plan: {summary(stops)}\n" in output
+    assert f"\nWith the old nearest-next planner: {summary(model.nearest_next())}\n" in output
+    left_out = sorted(unvisited.values(), key=lambda sight: -sight["rating"])
+    for line, sight in zip(re.findall(r"^- .*", output, re.M), left_out, strict=True):
+        expected = f"- {sight['name']} (rated {sight['rating']}): {model.obstacle(stops, sight)}."
+        assert line == expected, (line, expected)
     return new, old
 
 
 WINTER = ("08:00", "11:10", "15:55", "20:00")
 SUMMER = ("06:00", "02:55", "24:04", "25:00")
+
+
+OBSTACLES = [
+    "isn't in the road table",
+    "no road in the table leads there",
+    "every way there is closed",
+    "even as the only stop",
+    "at best, as the first stop",
+    "at best, after",
+]
+
+
+def follow_small_days(rng):
+    """The large days have few kinds of obstacle, so these have an island and an unknown place."""
+    printed = ""
+    for _ in range(40):
+        roads = make_roads(rng, 3, 90)
+        roads["Ferry"] = (("Isle", "Cape"), 5, "")
+        roads["Track"] = (("P2-2", "Hut"), 5, "car")
+        day = make_day(rng, 3, 10, 200, rng.choice([WINTER, SUMMER]))
+        day["sights"][0]["place"] = rng.choice(["Isle", "Hut", "Nowhere"])
+        output = run(roads, day)
+        follow(output, roads, day)
+        printed += output
+    assert all(words in printed for words in OBSTACLES)
 
 
 def main():
@@ -95,9 +134,12 @@ def main():
         roads = make_roads(rng, side, longest_road)
         day = make_day(rng, side, count, longest_visit, hours)
         began = time.monotonic()
-        new, old = follow(run(roads, day), roads, day)
-        print(f"{count} sights, {len(roads)} roads: {new} against {old}, in {time.monotonic() - began:.1f} s")
+        output = run(roads, day)
+        seconds = time.monotonic() - began
+        new, old = follow(output, roads, day)
+        print(f"{count} sights, {len(roads)} roads: {new} against {old}, in {seconds:.1f} s")
         assert new > old
+    follow_small_days(rng)
 
 
 if __name__ == "__main__":
