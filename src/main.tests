@@ -57,3 +57,28 @@ test "nothing is printed if Python's answer fails the check" {
   expect run_example() == 4
   expect only_says("the plan failed its check, so it isn't shown")
 }
+
+test "a lodging that Python wrongly calls cut off is its failure, and not a day with no plan" {
+  day = days.parse(example_day)
+  var answer = OldPlanner.plan(roads.parse(example_roads.utf8_lossy()), day)
+  answer.drive_minutes[day.sights.size][day.sights.size + 1] = none
+  OldPlanner.plan.answer_next(answer)
+  expect run_example() == 4
+  expect only_says("the plan failed its check, so it isn't shown")
+}
+
+test "nothing is printed if Python raises an exception" {
+  if each(true, false) {
+    OldPlanner.plan.answer_next(glue.LibraryError { message: "KeyError" })
+  } else {
+    OldPlanner.routes.answer_next(glue.LibraryError { message: "KeyError" })
+  }
+
+  expect run_example() == 4
+  expect only_says("the old planner failed: KeyError")
+}
+
+test "a sight that's listed twice is bad input" {
+  expect run_example("Secret Lagoon", "geysir") == 2
+  expect only_says("day.json: geysir is listed twice, and a sight's rating counts only once")
+}

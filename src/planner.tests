@@ -93,6 +93,33 @@ test "any one drive time that's wrong is refused" (seed: u64, one: u8, other: u8
   expect plan(roads, day) fails FailedCheck {}
 }
 
+type SmallIndex = Size where it <= 4
+
+test "whatever stops Python gives, they're refused just if they can't be followed" (
+  seed: u64,
+  order: List<SmallIndex>,
+) {
+  (roads, day) = random_trip(seed, 4)
+  trip = samples.trip_on(roads, day)
+  if not trip.can_reach(trip.lodging()) or not samples.fits(trip, []) { return }
+  stops = order.first_items(3).map(stop => Size(stop))
+  OldPlanner.plan.answer_next(Answer { ..OldPlanner.plan(roads, day), order: stops })
+  if stops.all(
+    stop => stop < 4 and stops.count(other => other == stop) == 1 and trip.can_reach(stop)
+  ) and samples.fits(trip, stops) {
+    expect plan(roads, day).nearest_next.stops() == stops
+  } else {
+    expect plan(roads, day) fails FailedCheck {}
+  }
+}
+
+test "a route that's missing, broken or too slow is refused" {
+  there =
+    each<List<Size>?>(none, some([]), some([0]), some([1, 0]), some([0, 99]), some([0, 0, 0, 1]))
+  OldPlanner.routes.answer_next(each<List<List<Size>?>>([there, some([1, 0])], [some([0, 1])]))
+  expect plan(coast(), beach_day()) fails FailedCheck {}
+}
+
 test "there's a plan whenever the lodging can be reached on time" (seed: u64) {
   (roads, day) = random_trip(seed, 6)
   match quickest_drive(roads, day.vehicle, day.start, day.lodging) {
