@@ -132,9 +132,7 @@ pub fn Itinerary.stops(self) -> List<Size> {
 
   proof stops_are_the_visits(@roads, @day, @steps)
   var stops = List<Size>()
-  for at, step in @steps {
-    invariant stops == stops_in(@steps[..at])
-
+  for step in @steps {
     if step.action is :visit(sight) { stops.push(sight) }
   }
 

@@ -88,12 +88,6 @@ pub fn find(trip: Trip, stops: [Size], sight: Size) -> Obstacle? {
   }
 
   if not trip.can_reach(sight) {
-    proof routes.quickest_is_linked(
-      open_roads(trip.roads, trip.day.vehicle),
-      trip.day.start,
-      place_of(trip.day, sight),
-      none,
-    )
     return road_obstacle(trip.roads, trip.day, trip.place(sight))
   }
 
@@ -121,7 +115,6 @@ fn overrun(trip: Trip, stops: [Size]) -> Overrun {
     invariant is_darkest(in_the_dark, trip, stops[..at])
     invariant in_the_dark is none or trip.day.sunset + trip.minutes_in_the_dark(stops[..at]) <= now
 
-    prove stops[..at + 1][..at] == stops[..at]
     sight = trip.day.sights[stop]
     now = trip.visit_start(stop, now + trip.drive(here, stop)) + sight.minutes
     if sight.outdoor and now > trip.day.sunset {
@@ -148,20 +141,20 @@ fn road_obstacle(roads: [Road], day: Day, place: Str) -> Obstacle {
   far = linked_to(beyond, place)
   barriers = roads.filter(road => far.has(road.from) != far.has(road.to))
 
+  // The start is near, the place is far, and nothing is both.
   proof routes.links_to_itself(open, day.start)
   proof routes.links_to_itself(beyond, place)
   prove every other in far { not near.has(other) } by {
     routes.ends_on_a_road(beyond, place, other)
   }
 
-  prove every road in barriers { near.has(road.from) != near.has(road.to) } by {
-    if beyond.has(road) { routes.links_both_ends(beyond, place, road) }
-  }
-
+  // So a barrier has just one end near, and if it were open, the other end would be near too.
+  prove every road in barriers { near.has(road.from) != near.has(road.to) }
   prove every road in barriers { road.closed_to.has(day.vehicle) } by {
     if open.has(road) { routes.links_both_ends(open, day.start, road) }
   }
 
+  // Any one barrier would complete a way there.
   prove every road in barriers { is_linked(roads, day.start, place) } by {
     routes.links_to_itself(roads, day.start)
     routes.links_together(
@@ -181,6 +174,7 @@ fn road_obstacle(roads: [Road], day: Day, place: Str) -> Obstacle {
     )
   }
 
+  // And no way there avoids them all.
   prove every route: Route {
     if route.leads(roads, day.start, place) {
       any road in route.roads { barriers.has(road) }

@@ -66,7 +66,6 @@ pub fn plan(roads: [Road], day: Day) -> Plan {
   answer = OldPlanner.plan(roads, day)
   trip = Trip.of(roads, day, answer.drive_minutes) else fail FailedCheck {}
   spec direct = trip.minutes(trip.start(), trip.lodging())
-  prove is_quickest(open, day.start, day.lodging, direct)
   prove every steps: List<Step> {
     if is_sound(roads, day, steps) { direct is some(least) and day.leave + least <= day.arrive_by }
   } by {

@@ -56,17 +56,13 @@ pub fn Network.of(roads: [Road]) -> Network {
   claim result.roads == roads
 
   var numbers = Map<Text, Size>(), names = List<Text>()
-  for at, road in roads {
-    invariant is_numbered(numbers, names)
-    invariant every done in roads[..at] { numbers.has(done.from) and numbers.has(done.to) }
-
+  for road in roads {
     add_place(edit numbers, edit names, road.from)
     add_place(edit numbers, edit names, road.to)
   }
 
   var exits = List.filled(names.size, List<Exit>())
   for at, road in roads {
-    invariant exits.size == names.size and exits_are_roads(roads, names, exits)
     invariant every done in roads[..at] { is_among_exits(done, numbers, exits) }
 
     (from, to) = (numbers[road.from], numbers[road.to])
@@ -105,12 +101,7 @@ pub fn Network.quickest_drives(self, origin: Str, destinations: [Text]) -> List<
       drives.push(if @numbers.get(place) is some(number) { minutes[number] } else { none })
     }
   } else {
-    for at, place in destinations {
-      invariant drives.size == at
-      invariant every done in 0..at {
-        is_quickest(@roads, origin, destinations[done], drives[done])
-      }
-
+    for place in destinations {
       proof no_road_leaves(@roads, origin, place)
       drives.push(if place == origin { some(0) } else { none })
     }
@@ -155,8 +146,7 @@ fn Network.search(self, start: Size) -> List<Size?> {
   waiting.push((0, start), is_sooner)
   proof staying_put(@roads, @names[start])
   while waiting.pop(is_sooner) is some((so_far, here)) {
-    invariant @is_drivable(start, minutes) and minutes[start] == 0
-    invariant every entry in waiting.items() { entry.1 < minutes.size }
+    // A place that might still offer a shortcut is waiting, so none does once the heap is empty.
     invariant every place in 0..minutes.size {
       @is_settled(minutes, place) or is_waiting(waiting.items(), minutes, place)
     }
@@ -164,7 +154,6 @@ fn Network.search(self, start: Size) -> List<Size?> {
     if minutes[here] != so_far { continue }
     for at, exit in @exits[here] {
       invariant @is_drivable(start, minutes) and minutes[start] == 0 and minutes[here] == so_far
-      invariant every entry in waiting.items() { entry.1 < minutes.size }
       invariant every done in @exits[here][..at] { is_no_shortcut(minutes, so_far, done) }
       invariant every place in 0..minutes.size {
         place == here or @is_settled(minutes, place) or is_waiting(waiting.items(), minutes, place)

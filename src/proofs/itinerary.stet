@@ -53,7 +53,6 @@ proof fn steps_make_a_route(roads: [Road], day: Day, steps: [Step], first: Int, 
   } else {
     steps_make_a_route(roads, day, steps, first, last - 1)
     step = steps[last - 1]
-    prove step.from == place_after(day, steps, last - 1) and is_allowed(roads, day, step)
     if step.action is :drive(index) {
       routes.driving_on(
         open,

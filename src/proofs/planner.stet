@@ -21,7 +21,6 @@ proof fn visit_fits_alone(trip: Trip, steps: [Step], at: Int, sight: Size) {
 
   takes_the_drive(trip, steps, 0, at, start, sight)
   takes_the_drive(trip, steps, at + 1, steps.size, sight, start + 1)
-  prove trip.end_of([sight]) <= steps[at].end
 }
 
 // The number of steps up to and including the last visit among the first `count`.
@@ -48,9 +47,7 @@ proof fn visits_end_no_sooner(trip: Trip, steps: [Step], count: Int) {
   if count > 0 {
     visits_end_no_sooner(trip, steps, count - 1)
     earlier = stops_in(steps[..count - 1])
-    prove steps[..count][..count - 1] == steps[..count - 1]
     if steps[count - 1].action is :visit(sight) {
-      prove stops == earlier + [sight] and stops[..stops.size - 1] == earlier
       takes_the_drive(
         trip,
         steps,
@@ -59,7 +56,6 @@ proof fn visits_end_no_sooner(trip: Trip, steps: [Step], count: Int) {
         trip.last_point(earlier),
         sight,
       )
-      prove trip.end_of(stops) <= steps[count - 1].end
     }
   }
 }

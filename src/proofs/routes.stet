@@ -56,11 +56,7 @@ spec fn is_waiting(waiting: [(Size, Size)], minutes: [Size?], place: Int) -> Boo
     and any entry in waiting { entry.1 == place and minutes[place] == entry.0 }
 }
 
-pub proof fn staying_put(roads: [Road], place: Str) {
-  claim can_drive_in(roads, place, place, 0)
-
-  prove Route { roads: [] }.leads(roads, place, place) and Route { roads: [] }.minutes() == 0
-}
+pub proof fn staying_put(roads: [Road], place: Str) { claim can_drive_in(roads, place, place, 0) }
 
 pub proof fn driving_on(roads: [Road], from: Str, here: Str, to: Str, minutes: Int, road: Road) {
   require can_drive_in(roads, from, here, minutes), roads.has(road)
@@ -121,9 +117,6 @@ proof fn no_route_is_quicker(
     }
 
     no_route_is_quicker(network, start, minutes, earlier, here)
-    prove is_among_exits(last, network.numbers, network.exits)
-    prove network.is_settled(minutes, network.numbers[here])
-    prove route.minutes() == earlier.minutes() + last.minutes
   }
 }
 
@@ -165,7 +158,6 @@ proof fn no_road_leaves(roads: [Road], origin: Str, to: Str) {
   require every road in roads { road.from != origin and road.to != origin }
   claim is_quickest(roads, origin, to, if to == origin { some(0) } else { none })
 
-  staying_put(roads, origin)
   prove every route: Route {
     if route.leads(roads, origin, to) { to == origin and route.roads.size == 0 }
   } by {
@@ -173,12 +165,7 @@ proof fn no_road_leaves(roads: [Road], origin: Str, to: Str) {
   }
 }
 
-pub proof fn one_time_is_quickest(roads: [Road], from: Str, to: Str, one: Size?, other: Size?) {
-  require is_quickest(roads, from, to, one), is_quickest(roads, from, to, other)
-  claim one == other
-}
-
-pub proof fn quickest_is_linked(roads: [Road], from: Str, to: Str, minutes: Size?) {
+proof fn quickest_is_linked(roads: [Road], from: Str, to: Str, minutes: Size?) {
   require is_quickest(roads, from, to, minutes)
   claim is_linked(roads, from, to) == (minutes is not none)
 }
@@ -189,11 +176,7 @@ pub proof fn ends_on_a_road(roads: [Road], from: Str, to: Str) {
   }
 }
 
-pub proof fn links_to_itself(roads: [Road], place: Str) {
-  claim is_linked(roads, place, place)
-
-  staying_put(roads, place)
-}
+pub proof fn links_to_itself(roads: [Road], place: Str) { claim is_linked(roads, place, place) }
 
 pub proof fn links_both_ends(roads: [Road], origin: Str, road: Road) {
   require roads.has(road)
