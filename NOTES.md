@@ -25,8 +25,8 @@
 - When two sights are equally near, the old planner takes the one that's listed first.
 - Driving past a sight earns nothing.
 - An obstacle is about adding the sight with the other stops kept in their order. It names the
-  position where the larger overrun, past sunset or at the lodging, is least. Omitted sights are
-  listed with the highest rated first.
+  position where the larger overrun, past sunset or at the lodging, is least, and the earliest of
+  those that tie. Omitted sights are listed with the highest rated first.
 - Two sights with the same name, ignoring case, are refused.
 - Two rows for the same road between the same places are refused, so that an old open row can't
   undo a new closure. So is a word in `closed_to` that isn't known, and an unknown field in the day.

@@ -42,7 +42,8 @@ Left out:
 ```
 
 It exits with 1 if the lodging can't be reached on time even with no stops, 2 for a mistake in the
-input, 3 if the output was lost, and 4 if the Python failed or a plan failed its check.
+input, 3 if the output was lost, and 4 if the Python failed, or its drive times or a plan failed
+the check.
 
 **The road table** is CSV, with a row for each stretch of road, which can be driven both ways.
 `closed_to` is empty, `all`, or any of `car`, `4x4`, `camper` and `bus` with spaces between them.
@@ -79,15 +80,35 @@ check, and that it accepts an itinerary exactly when:
 - no entry in the list of sights is visited twice
 - each step starts where the last one ended, no earlier, and takes its full time.
 
-That the new total is at least the old one is also checked on every run.
+Every drive time from the Python is checked too, even one that neither plan takes. It's proved that
+the times are accepted exactly when each is the quickest by roads that are open to the vehicle.
 
-**Proved.** A total is the sum of the visited sights' ratings, each counted once. Every sight is
-either visited or listed as left out, and never both.
+**Proved,** for the road table and the day as they were read.
+- The stops beside a total are the itinerary's visits, in order. The total is the sum of their
+  ratings, each counted once.
+- The new total is at least that of the stops that the old planner gave.
+- Every sight is either visited or listed as left out, and never both.
+- Each obstacle is real. If a sight has no room, no itinerary that keeps the rules above adds it
+  among the plan's stops, with those in the same order. With any other obstacle, none visits it.
+- An obstacle's minutes are exact for someone who takes the quickest drives and waits only for
+  sunrise. "At best" names a position where the larger overrun, past sunset or at the lodging, is
+  least.
+- The roads that are blamed are closed to the vehicle, each has one end that it can reach, and
+  every way to the sight uses one of them. A place that's said to be missing from the table, or to
+  have no road from the start, is so.
+- There's "no plan" only if no itinerary could keep the rules, and the reason and its time of
+  arrival are right.
+
+The proofs stop at the plan, before it's put into words. They don't say that a run will give a plan.
+That the search leaves out no sight that would still fit is checked on every run, as are a few of
+its own assumptions. If one failed, the command would stop with exit code 101 and print no plan.
 
 **Only tested.**
-- Reading the two files, which includes refusing a sight that's listed twice, and the printed words.
-- That the drives are the quickest, and that the old planner follows its rule.
+- Reading the two files, which includes refusing a sight that's listed twice.
+- The printed words, and the exit codes.
+- That the old planner's stops follow the nearest-next rule. They're compared with a plain model on
+  drawn days, but a run only checks that they can be followed.
 - That there's a plan whenever the lodging can be reached on time.
-- That each obstacle is real, and that its minutes are exact.
+- That opening any one of the blamed roads, and those beyond it, would give a way to the sight.
 - How good the plan is. The search does as well as trying every order on 300 sample days of nine
   sights, but it isn't sure to find the best plan for every day.
