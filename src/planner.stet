@@ -44,6 +44,15 @@ pub fn plan(roads: [Road], day: Day) -> Plan {
     result.nearest_next.roads == roads and result.nearest_next.day == day
   }
 
+  // The plan that it's compared with is the one that the old planner gave for this day.
+  claim if succeeds {
+    any OldPlanner.plan(asked_roads, asked_day) returned given {
+      asked_roads == roads
+        and asked_day == day
+        and given.order == stops_in(result.nearest_next.steps)
+    }
+  }
+
   claim if succeeds {
     every sight in 0..day.sights.size {
       result.chosen.visits(sight) != result.omissions.any(omission => omission.sight == sight)
