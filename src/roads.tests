@@ -20,6 +20,11 @@ test "a closure that isn't understood is refused, and never ignored" {
   expect parse("{header}1,A,B,5,bus,car\n") fails csv.ParseError { .. }
 }
 
+test "a closure that spills into a spare column is refused" {
+  spare = each("", "notes", "Closed_to")
+  expect parse("road,from,to,minutes,closed_to,{spare}\nF35,A,B,90,bus,car\n") fails BadTable(_)
+}
+
 test "a second row for the same stretch is refused" {
   row = each("F1,A,B,5,all", "F1,B,A,9,all", "f1,a,b,5,all")
   expect parse("{header}F1,A,B,5,\n{row}\n") fails BadTable.repeated(3, 2)
