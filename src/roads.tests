@@ -1,4 +1,5 @@
 import csv
+import random
 
 const header = "road,from,to,minutes,closed_to\n"
 
@@ -23,6 +24,29 @@ test "a closure that isn't understood is refused, and never ignored" {
 test "a closure that spills into a spare column is refused" {
   spare = each("", "notes", "Closed_to")
   expect parse("road,from,to,minutes,closed_to,{spare}\nF35,A,B,90,bus,car\n") fails BadTable(_)
+}
+
+test "a road is never open to a vehicle that its row names, in whatever column" (seed: u64) {
+  var rng = random.new(seed), named = List<Vehicle>()
+  var columns: List<(Text, Text)> = [("road", "1"), ("from", "A"), ("to", "B"), ("minutes", "5")]
+  spares = rng.sample<Text>(["", "notes", "closed", "Closed_to", "closed_to_2"], rng.below(3))
+  var is_all_in_place = true
+  for column in spares + ["closed_to"] {
+    vehicles = rng.sample(Vehicle.all, rng.below(3))
+    columns.push((column, vehicles.map(vehicle => vehicle.word).join(" ")))
+    named.extend(vehicles)
+    if column != "closed_to" and not vehicles.is_empty() { is_all_in_place = false }
+  }
+
+  rng.shuffle(edit columns)
+  text =
+    "{columns.map(column => column.0).join(", ")}\n{columns.map(column => column.1).join(", ")}"
+  roads = parse(text) catch _ {
+    expect not is_all_in_place
+    return
+  }
+
+  expect Set.of(roads[0].closed_to) == Set.of(named)
 }
 
 test "a second row for the same stretch is refused" {
