@@ -47,7 +47,8 @@ the check.
 
 **The road table** is CSV, with a row for each stretch of road, which can be driven both ways.
 `closed_to` is empty, `all`, or any of `car`, `4x4`, `camper` and `bus` with spaces between them.
-The example's times and closures are made up, so don't drive by them.
+Any other column has to be empty, so that a closure can't be overlooked there. The example's times
+and closures are made up, so don't drive by them.
 
     road,from,to,minutes,closed_to
     35,Geysir,Gullfoss,10,

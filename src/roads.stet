@@ -38,6 +38,7 @@ Row is csv.Csv
 pub type BadTable =
   | no_roads
   | unknown_vehicle(line: Int, word: Text)
+  | unknown_column(line: Int, cell: Text)
   | repeated(line: Int, first: Int)
 
 pub BadTable is Shown {
@@ -46,6 +47,8 @@ pub BadTable is Shown {
       :no_roads => "the table has no roads"
       :unknown_vehicle(line, word) =>
         "line {line}: closed_to has \"{word}\", which isn't car, 4x4, camper, bus or all"
+      :unknown_column(line, cell) =>
+        "line {line}: \"{cell}\" is in a column other than road, from, to, minutes and closed_to"
       :repeated(line, first) => "line {line}: this stretch of road is already on line {first}"
     }
   }
@@ -64,6 +67,16 @@ fn parse_closures(cell: Str, line: Int) -> List<Vehicle> {
   vehicles
 }
 
+// A cell that nothing reads could be a closure, as the second half of "bus,car" is.
+fn refuse_unread_cells(reader: csv.Reader) {
+  known = csv.column_names<Row>()
+  for at, cell in reader.row {
+    if not cell.is_blank() and not known.has(reader.names[at].trim()) {
+      fail BadTable.unknown_column(reader.line, cell.trim())
+    }
+  }
+}
+
 // Is the same for two rows about one stretch of road, whichever way round they're written.
 fn Row.stretch(self) -> (Text, Text, Text) {
   name = unicode.name_key(@road)
@@ -77,6 +90,7 @@ pub fn parse(text: Str) -> List<Road> {
   var roads = List<Road>(), lines = Map<(Text, Text, Text), Int>()
   while reader.next() {
     row = reader.decode<Row>(csv.RecordOptions { trim_cells: true })
+    refuse_unread_cells(reader)
 
     // If a closure were added as a second row, the first row would still leave the road open.
     stretch = row.stretch()

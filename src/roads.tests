@@ -23,7 +23,9 @@ test "a closure that isn't understood is refused, and never ignored" {
 
 test "a closure that spills into a spare column is refused" {
   spare = each("", "notes", "Closed_to")
-  expect parse("road,from,to,minutes,closed_to,{spare}\nF35,A,B,90,bus,car\n") fails BadTable(_)
+  expect parse(
+    "road,from,to,minutes,closed_to,{spare}\nF35,A,B,90,bus,car\n"
+  ) fails BadTable.unknown_column(2, "car")
 }
 
 test "a road is never open to a vehicle that its row names, in whatever column" (seed: u64) {
