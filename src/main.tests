@@ -10,12 +10,16 @@ with Env = FakeEnv.new(),
   Log = FakeLog.new(),
   Stdout, Console = FakeStdout.new()
 
-// Runs the command on the example, with one piece of text replaced in both of its files.
-fn run_example(before: Str = "car", after: Str = "car") -> u8 {
-  Fs.files["roads.csv"] = example_roads.replace(before, after)
-  Fs.files["day.json"] = example_day.replace(before, after)
+fn run_on(road_table: [u8], day: [u8]) -> u8 {
+  Fs.files["roads.csv"] = road_table
+  Fs.files["day.json"] = day
   Env.arguments = ["roads.csv", "day.json"]
   main()
+}
+
+// Runs the command on the example, with one piece of text replaced in both of its files.
+fn run_example(before: Str = "car", after: Str = "car") -> u8 {
+  run_on(example_roads.replace(before, after), example_day.replace(before, after))
 }
 
 fn only_says(message: Str) -> Bool { Stdout.out == "" and Log.lines == ["daylight: {message}"] }
@@ -81,4 +85,32 @@ test "nothing is printed if Python raises an exception" {
 test "a sight that's listed twice is bad input" {
   expect run_example("Secret Lagoon", "geysir") == 2
   expect only_says("day.json: geysir is listed twice, and a sight's rating counts only once")
+}
+
+// Runs the command on the example, with one piece of text replaced in the day alone.
+fn run_with_day(before: Str, after: Str) -> u8 {
+  run_on(example_roads, example_day.replace(before, after))
+}
+
+test "a space or a character that can't be seen doesn't make a sight count twice" {
+  name = each("Lava  Centre", "Lava\u{a0}Centre", "Lava Cen\u{ad}tre", "Lava Centre\u{200b}")
+  expect run_with_day("Secret Lagoon", name) == 2
+  expect only_says("day.json: Lava Centre is listed twice, and a sight's rating counts only once")
+}
+
+test "a character that can't be seen doesn't hide a closure" {
+  closure = "36,Reykjavík,Þing\u{ad}vellir,45,all\n"
+  expect run_on(concat([example_roads, closure]), example_day) == 2
+  expect only_says("roads.csv: line 22: this stretch of road is already on line 2")
+}
+
+test "a place is found when its accent is typed as a character of its own" {
+  expect run_with_day("Hvolsvöllur", "Hvolsvo\u{308}llur") == 0
+  expect Stdout.out == example_plan.utf8_lossy()
+}
+
+test "a slip of case in the table doesn't cut a road off" {
+  slipped = example_roads.replace("36,Reykjavík,Þingvellir", "36,Reykjavík,þingvellir")
+  expect run_on(slipped, example_day) == 2
+  expect only_says("roads.csv: line 3: Þingvellir is written as þingvellir on line 2")
 }
