@@ -1,4 +1,6 @@
+import random
 import system { FakeDisk, FakeEnv, FakeLog, FakeStdout }
+import unicode
 import ./old_planner { Answer, OldPlanner }
 
 const example_roads: [u8] = embed "../examples/roads.csv"
@@ -113,4 +115,70 @@ test "a slip of case in the table doesn't cut a road off" {
   slipped = example_roads.replace("36,Reykjavík,Þingvellir", "36,Reykjavík,þingvellir")
   expect run_on(slipped, example_day) == 2
   expect only_says("roads.csv: line 3: Þingvellir is written as þingvellir on line 2")
+}
+
+// Returns a name that a reader would take for this one.
+fn retyped(name: Str, edit rng: random.Rng) -> Text {
+  unseen: List<Text> = ["\u{ad}", "\u{34f}", "\u{200b}", "\u{200d}", "\u{2060}", "\u{feff}"]
+  spaces: List<Text> = [" ", "  ", "\u{a0}", "\u{202f}", " \u{200b} "]
+  var typed = ""
+  for char in (if rng.chance(0.5) { unicode.nfd(name) } else { unicode.nfc(name) }).chars {
+    if char == ' ' { typed.add(spaces[rng.below(spaces.size)]) } else { typed.push_char(char) }
+    if rng.chance(0.1) { typed.add(unseen[rng.below(unseen.size)]) }
+  }
+
+  typed
+}
+
+fn recased(name: Str, edit rng: random.Rng) -> Text {
+  retyped(if rng.chance(0.5) { unicode.upper(name) } else { unicode.lower(name) }, edit rng)
+}
+
+fn any_example_road(edit rng: random.Rng) -> roads.Road {
+  rng.choice(roads.parse(example_roads.utf8_lossy())) else panic("the example has roads")
+}
+
+test "the plan is the same however each name is typed" (seed: u64) {
+  var rng = random.new(seed), road_table = "road,from,to,minutes,closed_to\n"
+  for road in roads.parse(example_roads.utf8_lossy()) {
+    for name in [road.name, road.from, road.to] { road_table.add("{retyped(name, edit rng)},") }
+    road_table.add("{road.minutes},{road.closed_to.map(vehicle => vehicle.word).join(" ")}\n")
+  }
+
+  day = days.parse(example_day)
+  names = day.sights.flat_map(sight => [sight.name, sight.place]) + [day.start, day.lodging]
+  var pieces = List<Text>()
+  for piece in example_day.utf8_lossy().split('"') {
+    pieces.push(if names.has(piece) { retyped(piece, edit rng) } else { piece })
+  }
+
+  expect run_on(road_table, pieces.join(`"`)) == 0
+  expect Stdout.out == example_plan.utf8_lossy()
+}
+
+test "a sight can't be listed again, however it's typed" (seed: u64) {
+  var rng = random.new(seed)
+  sights = days.parse(example_day).sights
+  name = recased(sights[rng.below(sights.size)].name, edit rng)
+  again = `"sights": [{"minutes": 5, "rating": 9, "outdoor": false, "name": "` + name + `"},`
+  expect days.parse(example_day.replace(`"sights": [`, again)) fails days.BadDay.listed_twice(_)
+}
+
+test "a stretch of road can't be listed again, however it's typed" (seed: u64) {
+  var rng = random.new(seed), text = example_roads.utf8_lossy()
+  road = any_example_road(edit rng)
+  for name in [road.name, road.to, road.from] { text.add("{recased(name, edit rng)},") }
+  expect roads.parse(text + "5,all") fails roads.BadTable.repeated(22, _)
+}
+
+test "one place never becomes two in the table, however it's typed" (seed: u64) {
+  var rng = random.new(seed)
+  place = any_example_road(edit rng).from
+  again = recased(place, edit rng)
+  ends = if rng.chance(0.5) { "{again},Hut" } else { "Hut,{again}" }
+  table_read = roads.parse("{example_roads.utf8_lossy()}9,{ends},5,") catch roads.BadTable(_) {
+    return
+  }
+
+  expect table_read[table_read.size - 1].touches(place)
 }
