@@ -30,7 +30,10 @@
 - Two sights with the same name, ignoring case, are refused.
 - Two rows for the same road between the same places are refused, so that an old open row can't
   undo a new closure. So is a word in `closed_to` that isn't known, and an unknown field in the day.
-- Places are matched by their exact spelling. A start or lodging that isn't in the road table is
-  refused, while a sight that isn't there is left out, with that as its obstacle.
+- Names are read and printed without characters that can't be seen, and with one plain space between
+  words. It makes no difference whether an accented letter is typed as one character or two.
+- Places are matched by their spelling, including case and accents. A table with two places that
+  differ only in case is refused. So is a start or lodging that isn't in the road table, while a
+  sight that isn't there is left out, with that as its obstacle.
 - Times run from 00:00 to 47:59, and there's one span of daylight. Minutes and ratings go up to
   65,535.

@@ -1,6 +1,5 @@
 // One visitor's day: where it starts and ends, when it's light, and what they'd like to see.
 import json { Json }
-import unicode
 import ./clock { Minute, Time }
 import ./names { Name }
 import ./roads { Vehicle }
@@ -61,20 +60,20 @@ pub fn parse(source: [u8]) -> Day {
 
   var seen = Set<Text>()
   for sight in form.sights {
-    if not seen.add(unicode.name_key(sight.name)) { fail BadDay.listed_twice(sight.name) }
+    if not seen.add(sight.name.key()) { fail BadDay.listed_twice(sight.name.spelling) }
   }
 
   Day {
     vehicle: form.vehicle,
-    start: form.start,
+    start: form.start.spelling,
     leave: form.leave.minute,
-    lodging: form.lodging,
+    lodging: form.lodging.spelling,
     arrive_by: form.arrive_by.minute,
     sunrise: form.sunrise.minute,
     sunset: form.sunset.minute,
     sights: form.sights.map(sight => Sight {
-      name: sight.name,
-      place: sight.place else sight.name,
+      name: sight.name.spelling,
+      place: (sight.place else sight.name).spelling,
       minutes: sight.minutes,
       rating: sight.rating,
       outdoor: sight.outdoor,

@@ -28,8 +28,9 @@ test "a day is read, and a sight's place is its name unless it's given" {
 }
 
 test "a sight can't be listed twice, however it's typed" {
-  name = each("Skógafoss", "SKÓGAFOSS", "Sko\u{301}gafoss")
-  expect parse(example.replace("Museum", name)) fails BadDay.listed_twice(name)
+  (typed, name) =
+    each(("Skógafoss", "Skógafoss"), ("SKÓGAFOSS", "SKÓGAFOSS"), ("Sko\u{301}gafoss", "Skógafoss"))
+  expect parse(example.replace("Museum", typed)) fails BadDay.listed_twice(name)
 }
 
 test "times that run backward are refused, and a sunset after midnight can be written" {

@@ -174,11 +174,13 @@ test "a stretch of road can't be listed again, however it's typed" (seed: u64) {
 test "one place never becomes two in the table, however it's typed" (seed: u64) {
   var rng = random.new(seed)
   place = any_example_road(edit rng).from
-  again = recased(place, edit rng)
+  is_recased = rng.chance(0.5)
+  again = if is_recased { recased(place, edit rng) } else { retyped(place, edit rng) }
   ends = if rng.chance(0.5) { "{again},Hut" } else { "Hut,{again}" }
-  table_read = roads.parse("{example_roads.utf8_lossy()}9,{ends},5,") catch roads.BadTable(_) {
-    return
+  text = "{example_roads.utf8_lossy()}9,{ends},5,"
+  if is_recased {
+    expect roads.parse(text) fails roads.BadTable.respelled(22, _, _)
+  } else {
+    expect roads.parse(text)[20].touches(place)
   }
-
-  expect table_read[table_read.size - 1].touches(place)
 }

@@ -1,15 +1,32 @@
-// The name of a place, a road or a sight. Names are printed as they are, and places are matched by
-// their spelling, so a stray space or control character is refused when it's read.
+// The name of a place, a road or a sight. Names are matched by their spelling, so each is brought
+// to one form as it's read: accents are joined to their letters, words have one plain space between
+// them, and characters that can't be seen are dropped.
 import unicode
 
-pub type Name = Text
-  where is_tidy(it), "can't be blank, start or end with a space, or have a control character"
+pub type Name { pub readonly spelling: Text }
 
-fn is_tidy(text: Str) -> Bool {
-  not text.is_empty()
-    and unicode.trim(text) == text
-    and not text.char_list().any(char => char.is_unsafe_to_print())
+pub Name is Shown, FromText {
+  misfit = "can't be blank, start or end with a space, or have a control character"
+
+  fn text(self) -> Text { @spelling }
+
+  fn read(text: Str) -> Name? {
+    if unicode.trim(text) != text { return none }
+    var visible = ""
+    for char in text.chars {
+      if char.is_unsafe_to_print() { return none }
+      if not unicode.is_default_ignorable(char) { visible.push_char(char) }
+    }
+
+    spelling = unicode.nfc(unicode.words(visible).join(" "))
+    if spelling.is_empty() { none } else { Name { spelling } }
+  }
 }
 
-expect is_tidy("Vík í Mýrdal")
-expect not is_tidy(each("", " Vík", "Vík\u{a0}", "Ví\nk", "\u{1b}[2J"))
+// Is the same for two names that differ only in case.
+pub fn Name.key(self) -> Text { unicode.name_key(@spelling) }
+
+expect Name.read(each("Vík í Mýrdal", "Vi\u{301}k\u{a0}í  Mýr\u{ad}dal"))?.spelling
+  == "Vík í Mýrdal"
+
+expect Name.read(each("", "\u{200b}", " Vík", "Vík\u{a0}", "Ví\nk", "\u{1b}[2J")) is none

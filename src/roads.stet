@@ -1,6 +1,5 @@
 // The desk's road table.
 import csv
-import unicode
 import ./names { Name }
 
 pub table Vehicle | word: Str {
@@ -40,6 +39,9 @@ pub type BadTable =
   | unknown_vehicle(line: Int, word: Text)
   | unknown_column(line: Int, cell: Text)
   | repeated(line: Int, first: Int)
+  | respelled(line: Int, place: Text, first: Mention)
+
+pub data Mention { line: Int, spelling: Text }
 
 pub BadTable is Shown {
   fn text(self) -> Text {
@@ -50,6 +52,8 @@ pub BadTable is Shown {
       :unknown_column(line, cell) =>
         "line {line}: \"{cell}\" is in a column other than road, from, to, minutes and closed_to"
       :repeated(line, first) => "line {line}: this stretch of road is already on line {first}"
+      :respelled(line, place, first) =>
+        "line {line}: {place} is written as {first.spelling} on line {first.line}"
     }
   }
 }
@@ -79,15 +83,14 @@ fn refuse_unread_cells(reader: csv.Reader) {
 
 // Is the same for two rows about one stretch of road, whichever way round they're written.
 fn Row.stretch(self) -> (Text, Text, Text) {
-  name = unicode.name_key(@road)
-  from = unicode.name_key(@from)
-  to = unicode.name_key(@to)
+  (name, from, to) = (@road.key(), @from.key(), @to.key())
   if from <= to { (name, from, to) } else { (name, to, from) }
 }
 
 pub fn parse(text: Str) -> List<Road> {
   var reader = csv.named_reader(text, ',')
   var roads = List<Road>(), lines = Map<(Text, Text, Text), Int>()
+  var places = Map<Text, Mention>()
   while reader.next() {
     row = reader.decode<Row>(csv.RecordOptions { trim_cells: true })
     refuse_unread_cells(reader)
@@ -97,8 +100,22 @@ pub fn parse(text: Str) -> List<Road> {
     if lines.get(stretch) is some(first) { fail BadTable.repeated(reader.line, first) }
     lines[stretch] = reader.line
 
-    closed_to = parse_closures(row.closed_to, reader.line)
-    roads.push(Road { name: row.road, from: row.from, to: row.to, minutes: row.minutes, closed_to })
+    // With a slip of case, one place would become two, and the roads there wouldn't meet.
+    for place in [row.from, row.to] {
+      first =
+        places.get_or_insert(place.key(), Mention { line: reader.line, spelling: place.spelling })
+      if first.spelling != place.spelling {
+        fail BadTable.respelled(reader.line, place.spelling, first)
+      }
+    }
+
+    roads.push(Road {
+      name: row.road.spelling,
+      from: row.from.spelling,
+      to: row.to.spelling,
+      minutes: row.minutes,
+      closed_to: parse_closures(row.closed_to, reader.line),
+    })
   }
 
   if roads.is_empty() { fail BadTable.no_roads }
