@@ -134,3 +134,53 @@ test "there's a plan whenever the lodging can be reached on time" (seed: u64) {
     }
   }
 }
+
+test "a sight isn't left out when another order has room for it" {
+  stretches = [
+    (1, 0, 8),
+    (2, 1, 6),
+    (3, 2, 12),
+    (4, 3, 11),
+    (6, 2, 6),
+    (7, 6, 15),
+    (8, 7, 5),
+    (9, 8, 6),
+    (16, 15, 2),
+    (17, 8, 15),
+    (18, 16, 10),
+    (19, 17, 7),
+    (6, 14, 6),
+    (15, 6, 11),
+    (14, 17, 14),
+    (9, 1, 4),
+  ]
+  roads = stretches.map(((from, to, minutes)) => {
+    Road { name: "1", from: "P{from}", to: "P{to}", minutes: u16(minutes) }
+  })
+
+  day = Day {
+    vehicle: :car,
+    start: "P0",
+    leave: 450,
+    lodging: "P2",
+    arrive_by: 1245,
+    sunrise: 570,
+    sunset: 910,
+    sights: [
+      outdoors("P15", 10, 3),
+      outdoors("P14", 20, 1),
+      outdoors("P9", 20, 8),
+      outdoors("P2", 10, 6),
+      outdoors("P1", 30, 3),
+      outdoors("P9", 25, 8),
+      outdoors("P18", 10, 7),
+      outdoors("P19", 10, 5),
+      outdoors("P4", 15, 10),
+      samples.museum("P19", 20, 9),
+      outdoors("P0", 30, 2),
+      outdoors("P8", 20, 7),
+    ],
+  }
+
+  expect plan(roads, day).omissions == []
+}
