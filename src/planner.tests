@@ -1,3 +1,5 @@
+import random
+import ./days { Sight }
 import ./old_planner { Answer }
 import ./samples { coast, outdoors, quickest_drive, random_trip, winter_day }
 
@@ -183,4 +185,56 @@ test "a sight isn't left out when another order has room for it" {
   }
 
   expect plan(roads, day).omissions == []
+}
+
+type Spot = (Int, Int)
+
+fn minutes_between(one: Spot, other: Spot) -> Int {
+  (one.0 - other.0).abs() + (one.1 - other.1).abs()
+}
+
+// Returns the minutes that it takes to drive to every spot, always to the nearest next.
+fn minutes_through(spots: [Spot], first: Spot) -> Int {
+  var left = copy spots, here = first, minutes = 0
+  while left.find_min_by(spot => minutes_between(here, spot)) is some(nearest) {
+    minutes += minutes_between(here, left[nearest])
+    here = left.remove(nearest)
+  }
+
+  minutes
+}
+
+// Returns a day of 12 to 16 sights, and the total of a tour that the day was built around. That
+// tour drives little by daylight and fills it to the minute, so few others are as good.
+fn day_around_a_tour(seed: u64) -> (List<Road>, Day, Int) {
+  var rng = random.new(seed)
+  spots = List.filled_by(rng.between(12, 14), _ => (rng.below(40), rng.below(40)))
+  var roads = List<Road>()
+  for at, from in spots {
+    for to in spots[..at] {
+      minutes = u16(minutes_between(from, to))
+      roads.push(Road { name: "1", from: "{from}", to: "{to}", minutes })
+    }
+  }
+
+  sights = spots.map(spot => outdoors("{spot}", u16(rng.between(10, 40)), u16(rng.between(2, 10))))
+  driving = spots.map(first => minutes_through(spots, first)).min() else panic("there are spots")
+  sunset = 660 + driving + sights.sum(sight => Int(sight.minutes))
+  town = "{spots[0]}"
+  var day = Day { ..winter_day(sights), start: town, lodging: town, sunset, arrive_by: sunset + 90 }
+  for _ in 0..rng.below(3) {
+    day.sights.push(Sight {
+      ..outdoors(town, u16(rng.between(30, 600)), 1),
+      outdoor: rng.chance(0.5),
+    })
+  }
+
+  rng.shuffle(edit day.sights)
+  (roads, day, sights.sum(sight => Int(sight.rating)))
+}
+
+test "the plan is as enjoyable as a tour that's known to fit" (seed: u64) {
+  set_time_limit(120s)
+  (roads, day, total) = day_around_a_tour(seed)
+  expect plan(roads, day).chosen.enjoyment() >= total
 }
