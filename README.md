@@ -69,7 +69,8 @@ other field is required. Write a time after midnight as `24:04`.
       ]
     }
 
-A day with 30 sights takes about 0.1 s, and one with 500 sights on 4,900 roads about 3 s.
+A day with 30 sights takes about 0.1 s, and one with 500 sights on 4,900 roads about 3 s. The
+slowest day for the exact search, where 19 of 20 sights fit, takes about 2 s and 45 MB.
 
 ## What you can rely on
 **Checked on every run.** Whatever the Python or the search proposes, both itineraries are checked
@@ -111,5 +112,7 @@ its own assumptions. If one failed, the command would stop with exit code 101 an
   drawn days, but a run only checks that they can be followed.
 - That there's a plan whenever the lodging can be reached on time.
 - That opening any one of the blamed roads, and those beyond it, would give a way to the sight.
-- How good the plan is. The search does as well as trying every order on 300 sample days of nine
-  sights, but it isn't sure to find the best plan for every day.
+- How good the plan is. If at most 20 sights could each be visited as the only stop, an exact search
+  finds the highest total there is. It's compared with trying every order on drawn days of eight
+  sights. With more than 20, a better plan may be missed, even one that only adds a sight by
+  reordering the others.

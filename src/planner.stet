@@ -87,7 +87,7 @@ pub fn plan(roads: [Road], day: Day) -> Plan {
 
   nearest_next = itinerary_for(trip, answer.order)
   first = Tour.of(trip, answer.order) else panic("the stops of a checked itinerary fit the day")
-  tour = search.improve(trip, first)
+  tour = search.best_tour(trip, first)
   chosen = itinerary_for(trip, tour.stops)
 
   Plan { chosen, nearest_next, omissions: omissions_from(chosen, trip), trip: proof_only(trip) }

@@ -1,6 +1,8 @@
 // Improves a tour by the visitor's ratings. Each round drops a few stops, reorders the rest to save
-// driving, and inserts sights until no more fit. It isn't sure to find the best tour there is.
+// driving, and inserts sights until no more fit. The rounds can miss the best tour there is, so
+// exact.stet has the last word where it can.
 import random
+import ./exact
 import ./tours { Tour }
 import ./trips { Trip }
 
@@ -10,7 +12,18 @@ const most_dropped_at_once = 8
 // The search goes on from a tour that's this close to the best, to get out of a dead end.
 const acceptable_percent = 85
 
-pub fn improve(trip: Trip, first: Tour) -> Tour {
+pub fn best_tour(trip: Trip, first: Tour) -> Tour {
+  proved require first.is_rated_for(trip)
+  claim result.is_rated_for(trip) and result.enjoyment >= first.enjoyment
+
+  found = improve(trip, first)
+  best = exact.best_above(trip, found.enjoyment) else return found
+
+  // No round can add enjoyment now, but one may save driving.
+  improve(trip, best)
+}
+
+fn improve(trip: Trip, first: Tour) -> Tour {
   proved require first.is_rated_for(trip)
   claim result.is_rated_for(trip) and result.enjoyment >= first.enjoyment
 

@@ -1,6 +1,6 @@
 import ./days { Day, Sight }
 import ./samples {
-  coast, fits, museum, outdoors, random_trip, shuffled_sights, trip_on, winter_day,
+  best_possible, coast, museum, outdoors, random_trip, shuffled_sights, trip_on, winter_day,
 }
 
 fn improved(day: Day, stops: List<Size>) -> List<Size> {
@@ -25,21 +25,6 @@ test "an indoor sight is moved into the dark to make room" {
 test "the same sights are put in the order with the least driving" {
   sights = [museum("Beach", 10, 1), museum("Town", 10, 1), museum("Falls", 10, 1)]
   expect improved(Day { ..winter_day(sights), lodging: "Beach" }, [0, 1, 2]) == [1, 2, 0]
-}
-
-// Tries every order that begins with these stops, and returns the best (enjoyment, -driving).
-fn best_possible(trip: Trip, stops: [Size], sights: [Size]) -> (Int, Int) {
-  points = [trip.start()] + stops + [trip.lodging()]
-  var driving = 0
-  for at in 1..points.size { driving += trip.drive(points[at - 1], points[at]) }
-  var best = (stops.sum(stop => Int(trip.day.sights[stop].rating)), -driving)
-  for sight in sights {
-    if stops.has(sight) or not fits(trip, stops + [sight]) { continue }
-    found = best_possible(trip, stops + [sight], sights)
-    if found > best { best = found }
-  }
-
-  best
 }
 
 // The seeds are fixed because the search doesn't promise the best tour on every day.

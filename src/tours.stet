@@ -46,7 +46,7 @@ pub fn Tour.of(trip: Trip, take stops: List<Size>) -> Tour? {
 }
 
 // Returns none if the visit would run into the dark.
-fn end_of_visit(trip: Trip, stop: Size, arrival: Int) -> Int? {
+pub fn end_of_visit(trip: Trip, stop: Size, arrival: Int) -> Int? {
   sight = trip.day.sights[stop]
   end = trip.visit_start(stop, arrival) + sight.minutes
   if sight.outdoor and end > trip.day.sunset { none } else { end }
