@@ -34,3 +34,13 @@ test "the obstacles that the example doesn't have" {
 
     """
 }
+
+// With Town's museum before sunrise, the one in Falls would make the day only 20 min too long.
+test "an obstacle says that it keeps the other stops in order" {
+  day = winter_day([outdoors("Town", 240, 5), museum("Town", 120, 5), museum("Falls", 160, 1)])
+  made = planner.plan(coast(), day)
+  expect made.chosen.stops() == [0, 1]
+  expect text(made).cut_text("Left out:\n").1
+    == "- Falls museum (rated 1): with the other stops in the same order, at best, as the first "
+      + "stop, Town would end 80 min after sunset, and you would reach the lodging 20 min late.\n"
+}
