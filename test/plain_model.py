@@ -78,7 +78,8 @@ class Model:
         orders = [stops[:at] + [sight] + stops[at:] for at in range(len(stops) + 1)]
         at = min(range(len(orders)), key=lambda at: self.minutes_over(orders[at]))
         position = f"after {stops[at - 1]['name']}" if at else "as the first stop"
-        return f"at best, {position}, {self.consequence(orders[at], sight)}"
+        consequence = self.consequence(orders[at], sight)
+        return f"with the other stops in the same order, at best, {position}, {consequence}"
 
     def consequence(self, stops, added):
         dark, darkest, late = self.overrun(stops)
