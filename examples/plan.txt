@@ -21,6 +21,6 @@ With the old nearest-next planner: 12 (Reykjadalur, Kerið, Lava Centre)
 Left out:
 - Jökulsárlón (rated 10): even as the only stop, it would end 27 min after sunset, and you would reach the lodging 79 min late.
 - Kerlingarfjöll (rated 8): every way there is closed to a car: road F35 between Gullfoss and Kerlingarfjöll.
-- Secret Lagoon (rated 6): at best, after Gullfoss, it would end 70 min after sunset, and you would reach the lodging 14 min late.
-- Reykjadalur (rated 4): at best, as the first stop, Gullfoss would end 200 min after sunset, and you would reach the lodging 174 min late.
-- Kerið (rated 3): at best, after Gullfoss, it would end 60 min after sunset, and you would reach the lodging 4 min late.
+- Secret Lagoon (rated 6): with the other stops in the same order, at best, after Gullfoss, it would end 70 min after sunset, and you would reach the lodging 14 min late.
+- Reykjadalur (rated 4): with the other stops in the same order, at best, as the first stop, Gullfoss would end 200 min after sunset, and you would reach the lodging 174 min late.
+- Kerið (rated 3): with the other stops in the same order, at best, after Gullfoss, it would end 60 min after sunset, and you would reach the lodging 4 min late.

@@ -76,7 +76,8 @@ fn reason(itinerary: Itinerary, sight: Size, obstacle: Obstacle) -> Text {
         "after {day.sights[itinerary.stops()[at - 1]].name}"
       }
 
-      "at best, {position}, {consequence(day, sight, overrun)}"
+      "with the other stops in the same order, at best, {position}, "
+        + consequence(day, sight, overrun)
     }
   }
 }

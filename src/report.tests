@@ -28,7 +28,7 @@ test "the obstacles that the example doesn't have" {
   ])
   expect text(planner.plan(roads, day)).cut_text("Left out:\n").1 == """
     - Town museum (rated 4): even as the only stop, you would reach the lodging 1 min late.
-    - Falls museum (rated 3): at best, after Falls, you would reach the lodging 10 min late.
+    - Falls museum (rated 3): with the other stops in the same order, at best, after Falls, you would reach the lodging 10 min late.
     - Isle (rated 2): no road in the table leads there from Town.
     - Fals (rated 1): Fals isn't in the road table.
 
