@@ -4,8 +4,20 @@
 - **Did the old planner mind the daylight?** SPEC.md says only that it "always visits the nearest
   sight next". Here it takes the nearest sight that still fits the day. Otherwise its total would
   count visits that nobody could make, and the two totals couldn't be compared.
-- **Do indoor sights have opening hours?** SPEC.md gives none, so they are open all day.
+- **Do indoor sights have opening hours?** SPEC.md gives none, so they are open all day, and
+  a museum may be visited at midnight. The alternative is an opening and a closing time for each.
 - **May a visitor drive in the dark?** SPEC.md limits only outdoor visits, so yes.
+- **Should a row that closes a road have to match a stretch in the table?** Each row is a stretch of
+  its own. So a closure that's added with other ends, or with `Reykjavik` for `Reykjavík`, leaves
+  the old row open, and a plan may use it. The alternative is a separate list of closures, each of
+  which has to name a stretch that exists.
+- **Are two names at one place two sights?** Here they are, since a town may have several. So
+  `Lava Centre` and `Lava Center` both count. The alternative is the desk's own list of sights.
+- **Does a long list need the very best plan?** SPEC.md doesn't ask for it. It's found when at most
+  20 sights are within reach, and each sight more would double the time and the memory.
+- **Can a trip use the next day's daylight?** There's one span of daylight, so someone who leaves at
+  22:00 and arrives the next evening gets no outdoor visit, unless that span is given as 35:10 to
+  39:55. The alternative is a list of spans.
 
 ## Rules that must always hold
 1. I'm never sent to an outdoor sight in the dark, not even for the last minute of the visit.
@@ -35,5 +47,4 @@
 - Places are matched by their spelling, including case and accents. A table with two places that
   differ only in case is refused. So is a start or lodging that isn't in the road table, while a
   sight that isn't there is left out, with that as its obstacle.
-- Times run from 00:00 to 47:59, and there's one span of daylight. Minutes and ratings go up to
-  65,535.
+- Times run from 00:00 to 47:59. Minutes and ratings go up to 65,535.

@@ -42,8 +42,8 @@ Left out:
 ```
 
 It exits with 1 if the lodging can't be reached on time even with no stops, 2 for a mistake in the
-input, 3 if the output was lost, and 4 if the Python failed, or its drive times or a plan failed
-the check.
+input, 3 if the output was lost, and 4 if the Python raised an exception, or its drive times or a
+plan failed the check. If the Python can't start, the code is 2, and if its process dies, it's 101.
 
 **The road table** is CSV, with a row for each stretch of road, which can be driven both ways.
 `closed_to` is empty, `all`, or any of `car`, `4x4`, `camper` and `bus` with spaces between them.
@@ -103,10 +103,12 @@ the times are accepted exactly when each is the quickest by roads that are open 
 
 The proofs stop at the plan, before it's put into words. They don't say that a run will give a plan.
 That the search leaves out no sight that would still fit is checked on every run, as are a few of
-its own assumptions. If one failed, the command would stop with exit code 101 and print no plan.
+its own assumptions, such as that the exact search's stops fit and have the total that it expects.
+If one failed, the command would stop with exit code 101 and print no plan.
 
 **Only tested.**
-- Reading the two files, which includes refusing a sight that's listed twice.
+- Reading the two files, which includes matching names however they're typed, and refusing a sight
+  that's listed twice or a closure that's out of place.
 - The printed words, and the exit codes.
 - That the old planner's stops follow the nearest-next rule. They're compared with a plain model on
   drawn days, but a run only checks that they can be followed.
@@ -114,5 +116,5 @@ its own assumptions. If one failed, the command would stop with exit code 101 an
 - That opening any one of the blamed roads, and those beyond it, would give a way to the sight.
 - How good the plan is. If at most 20 sights could each be visited as the only stop, an exact search
   finds the highest total there is. It's compared with trying every order on drawn days of eight
-  sights. With more than 20, a better plan may be missed, even one that only adds a sight by
-  reordering the others.
+  sights, and with a tour that's known to fit on days of up to 16. With more than 20, a better plan
+  may be missed, even one that only adds a sight by reordering the others.

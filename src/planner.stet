@@ -12,7 +12,7 @@ import ./search
 import ./tours { Tour }
 import ./trips { Trip, place_of }
 
-// The report only takes a Plan, so these claims hold for whatever it prints.
+// The report only takes a Plan, so it starts from these claims. Its words are only tested.
 pub type Plan {
   pub readonly chosen: Itinerary,
   pub readonly nearest_next: Itinerary,
