@@ -1,23 +1,12 @@
 # Notes
 
 ## Open questions
-- **Did the old planner mind the daylight?** SPEC.md says only that it "always visits the nearest
-  sight next". Here it takes the nearest sight that still fits the day. Otherwise its total would
-  count visits that nobody could make, and the two totals couldn't be compared.
-- **Do indoor sights have opening hours?** SPEC.md gives none, so they are open all day, and
-  a museum may be visited at midnight. The alternative is an opening and a closing time for each.
-- **May a visitor drive in the dark?** SPEC.md limits only outdoor visits, so yes.
 - **Should a row that closes a road have to match a stretch in the table?** Each row is a stretch of
   its own. So a closure that's added with other ends, or with `Reykjavik` for `Reykjavík`, leaves
   the old row open, and a plan may use it. The alternative is a separate list of closures, each of
   which has to name a stretch that exists.
 - **Are two names at one place two sights?** Here they are, since a town may have several. So
   `Lava Centre` and `Lava Center` both count. The alternative is the desk's own list of sights.
-- **Does a long list need the very best plan?** SPEC.md doesn't ask for it. It's found when at most
-  20 sights are within reach, and each sight more would double the time and the memory.
-- **Can a trip use the next day's daylight?** There's one span of daylight, so someone who leaves at
-  22:00 and arrives the next evening gets no outdoor visit, unless that span is given as 35:10 to
-  39:55. The alternative is a list of spans.
 
 ## Rules that must always hold
 1. I'm never sent to an outdoor sight in the dark, not even for the last minute of the visit.
@@ -29,12 +18,17 @@
 7. Every sight that I listed is either in the plan, or I'm told what really keeps it out.
 
 ## Other rules that a user would notice
+- A run plans one day, with one span of daylight.
+- Driving in the dark is allowed.
+- Sights have no opening hours for now, so an indoor one may be visited at midnight.
+- The very best plan is needed only with up to 20 sights within reach.
 - The day begins at `leave`. Someone who reaches an outdoor sight before sunrise waits there.
 - A visit may begin exactly at sunrise and end exactly at sunset, and the lodging may be reached
   exactly at `arrive_by`. No margin is added.
 - Of two plans with the same enjoyment, the search prefers the one with less driving. The same
   files always give the same plan.
-- When two sights are equally near, the old planner takes the one that's listed first.
+- The old planner takes the nearest sight that still fits the day. When two are equally near, it
+  takes the one that's listed first.
 - Driving past a sight earns nothing.
 - An obstacle is about adding the sight with the other stops kept in their order. It names the
   position where the larger overrun, past sunset or at the lodging, is least, and the earliest of
