@@ -117,6 +117,21 @@ test "a slip of case in the table doesn't cut a road off" {
   expect only_says("roads.csv: line 3: Þingvellir is written as þingvellir on line 2")
 }
 
+test "a closure that's typed without Icelandic letters isn't ignored" {
+  expect run_on(concat([example_roads, "36,Reykjavik,Þingvellir,45,all\n"]), example_day) == 2
+  expect only_says("roads.csv: line 22: this stretch of road is already on line 2")
+}
+
+test "a place that's typed without Icelandic letters doesn't cut a road off" {
+  expect run_example("Reykholt,Flúðir", "Reykholt,Fludir") == 2
+  expect only_says("roads.csv: line 13: Fludir is written as Flúðir on line 11")
+}
+
+test "a sight that's typed without Icelandic letters doesn't count twice" {
+  expect run_with_day(`"Kerið"`, `"Thingvellir", "place": "Þingvellir"`) == 2
+  expect only_says("day.json: Þingvellir is listed twice, and a sight's rating counts only once")
+}
+
 // Returns a name that a reader would take for this one.
 fn retyped(name: Str, edit rng: random.Rng) -> Text {
   unseen: List<Text> = ["\u{ad}", "\u{34f}", "\u{200b}", "\u{200d}", "\u{2060}", "\u{feff}"]
