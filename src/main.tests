@@ -199,3 +199,84 @@ test "one place never becomes two in the table, however it's typed" (seed: u64) 
     expect roads.parse(text)[20].touches(place)
   }
 }
+
+// Each row has ways to type one letter, and no two rows are alike.
+const letters: List<List<Text>> = [
+  ["a", "á", "å", "ä"],
+  ["ae", "æ", "ǽ", "áe"],
+  ["d", "ð", "đ"],
+  ["i", "í"],
+  ["l", "ł"],
+  ["o", "ó", "ö", "ø", "ǫ́"],
+  ["oe", "öé"],
+  ["œ"],
+  ["p"],
+  ["t"],
+  ["th", "þ"],
+  ["u", "ú", "ü"],
+  ["y", "ý"],
+  ["か"],
+  ["が"],
+]
+
+fn any_word(edit rng: random.Rng) -> List<Size> {
+  List.filled_by(rng.between(1, 3), _ => Size(rng.below(letters.size)))
+}
+
+fn spelled(word: [Size], edit rng: random.Rng) -> Text {
+  var typed = ""
+  for letter in word {
+    ways = letters[letter]
+    typed.add(recased(ways[rng.below(ways.size)], edit rng))
+  }
+
+  typed
+}
+
+// Returns two names, and whether they're the same word.
+fn two_names(seed: u64) -> (Text, Text, Bool) {
+  var rng = random.new(seed)
+  word = any_word(edit rng)
+  var other = copy word
+  if rng.chance(0.5) { other[rng.below(word.size)] = rng.below(letters.size) }
+  (spelled(word, edit rng), spelled(other, edit rng), word == other)
+}
+
+test "two sights are refused exactly when their names are alike" (seed: u64) {
+  (one, other, are_alike) = two_names(seed)
+  day = example_day.replace("Reykjadalur", one).replace("Secret Lagoon", other)
+  if are_alike {
+    expect days.parse(day) fails days.BadDay.listed_twice(_)
+  } else {
+    expect days.parse(day).sights.size == 9
+  }
+}
+
+test "two rows are one stretch exactly when their names are alike" (seed: u64) {
+  (one, other, are_alike) = two_names(seed)
+  rows = each("{one},1,2,5,\n{other},2,1,5,all", "9,{one},1,5,\n9,1,{other},5,all")
+  text = "road,from,to,minutes,closed_to\n{rows}"
+  if are_alike {
+    expect roads.parse(text) fails roads.BadTable.repeated(3, 2)
+  } else {
+    expect roads.parse(text).size == 2
+  }
+}
+
+test "places in the table are two exactly when their names aren't alike" (seed: u64) {
+  (one, other, are_alike) = two_names(seed)
+  text = "road,from,to,minutes,closed_to\n8,{one},1,5,\n9,2,{other},5,"
+  read = roads.parse(text) catch e {
+    expect are_alike and e is roads.BadTable(:respelled(3, _, _))
+    return
+  }
+
+  expect (read[0].from == read[1].to) == are_alike
+}
+
+test "a start, a lodging and a sight's place are matched to the table by their spelling" {
+  expect run_with_day("Hvolsvöllur", "Hvolsvollur") == 0
+  expect Stdout.out.contains("- Lava Centre (rated 5): Hvolsvollur isn't in the road table.")
+  expect run_with_day(each(`"Reykjavík"`, `"Hella"`), `"Vik"`) == 2
+  expect Log.lines == ["daylight: day.json: Vik isn't in the road table"]
+}
