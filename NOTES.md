@@ -2,11 +2,10 @@
 
 ## Open questions
 - **Should a row that closes a road have to match a stretch in the table?** Each row is a stretch of
-  its own. So a closure that's added with other ends, or with `Reykjavik` for `Reykjavík`, leaves
-  the old row open, and a plan may use it. The alternative is a separate list of closures, each of
-  which has to name a stretch that exists.
-- **Are two names at one place two sights?** Here they are, since a town may have several. So
-  `Lava Centre` and `Lava Center` both count. The alternative is the desk's own list of sights.
+  its own. So a closure that's added with other ends leaves the old row open, and a plan may use it.
+  The alternative is a separate list of closures, each of which has to name a stretch that exists.
+- **Is a stroke through a letter an accent?** Here ø, đ and ł are read as o, d and l, since ø is typed
+  for ö, and Đ looks just like Ð. Other letters, such as œ, stay as they are.
 
 ## Rules that must always hold
 1. I'm never sent to an outdoor sight in the dark, not even for the last minute of the visit.
@@ -16,6 +15,7 @@
 5. I can follow the plan: each step starts where the last one ended, and gets its full time.
 6. The new plan is never less enjoyable than the old planner's.
 7. Every sight that I listed is either in the plan, or I'm told what really keeps it out.
+8. A place or a sight never counts as two because of its case, its accents, or þ, ð or æ spelled out.
 
 ## Other rules that a user would notice
 - A run plans one day, with one span of daylight.
@@ -33,12 +33,11 @@
 - An obstacle is about adding the sight with the other stops kept in their order. It names the
   position where the larger overrun, past sunset or at the lodging, is least, and the earliest of
   those that tie. Omitted sights are listed with the highest rated first.
-- Two sights with the same name, ignoring case, are refused.
-- Two rows for the same road between the same places are refused, so that an old open row can't
-  undo a new closure. So is a word in `closed_to` that isn't known, and an unknown field in the day.
+- Two rows whose roads and ends are alike, either way round, are refused, so that an old open row
+  can't undo a new closure. So is a word in `closed_to` that isn't known, and an unknown field in
+  the day.
 - Names are read and printed without characters that can't be seen, and with one plain space between
   words. It makes no difference whether an accented letter is typed as one character or two.
-- Places are matched by their spelling, including case and accents. A table with two places that
-  differ only in case is refused. So is a start or lodging that isn't in the road table, while a
-  sight that isn't there is left out, with that as its obstacle.
+- A start or lodging that isn't in the road table is refused, while a sight that isn't there is left
+  out, with that as its obstacle.
 - Times run from 00:00 to 47:59. Minutes and ratings go up to 65,535.

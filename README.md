@@ -69,6 +69,12 @@ other field is required. Write a time after midnight as `24:04`.
       ]
     }
 
+**Two names are alike** if they're the same once case and accents are ignored (ö is o), and þ is read
+as th, ð as d and æ as ae. Two sights with names that are alike are refused, as are two rows for one
+stretch and two spellings of one place in the table. Any other difference makes another name, so
+`Lava Centre` and `Lava Center` are two sights, and both count. A start, a lodging or a sight's
+place has to be spelled as it is in the table, with its case and accents.
+
 A day with 30 sights takes about 0.1 s, and one with 500 sights on 4,900 roads about 3 s. The
 slowest day for the exact search, where 19 of 20 sights fit, takes about 2 s and 45 MB.
 

@@ -23,8 +23,26 @@ pub Name is Shown, FromText {
   }
 }
 
-// Is the same for two names that differ only in case.
-pub fn Name.key(self) -> Text { unicode.name_key(@spelling) }
+// Is the same for two names that are alike: they differ only in case, in accents, or in whether
+// þ, ð and æ are spelled out. text_search.fold would also merge other letters, such as ŋ and n.
+pub fn Name.key(self) -> Text {
+  var plain = ""
+  for char in unicode.nfd(unicode.name_key(@spelling)).chars {
+    match char {
+      'þ' => plain.add("th")
+      'ð' => plain.add("d")
+      'æ' => plain.add("ae")
+      // NFD parts an accent from its letter, unless it's a stroke through it.
+      '\u{300}'..='\u{36f}' => {}
+      'ø' => plain.add("o")
+      'đ' => plain.add("d")
+      'ł' => plain.add("l")
+      else => plain.push_char(char)
+    }
+  }
+
+  plain
+}
 
 expect Name.read(each("Vík í Mýrdal", "Vi\u{301}k\u{a0}í  Mýr\u{ad}dal"))?.spelling
   == "Vík í Mýrdal"

@@ -100,7 +100,7 @@ pub fn parse(text: Str) -> List<Road> {
     if lines.get(stretch) is some(first) { fail BadTable.repeated(reader.line, first) }
     lines[stretch] = reader.line
 
-    // With a slip of case, one place would become two, and the roads there wouldn't meet.
+    // With a slip of case or accent, one place would become two, and the roads there wouldn't meet.
     for place in [row.from, row.to] {
       first =
         places.get_or_insert(place.key(), Mention { line: reader.line, spelling: place.spelling })
