@@ -280,3 +280,49 @@ test "a start, a lodging and a sight's place are matched to the table by their s
   expect run_with_day(each(`"Reykjavík"`, `"Hella"`), `"Vik"`) == 2
   expect Log.lines == ["daylight: day.json: Vik isn't in the road table"]
 }
+
+fn says_overlap(line: Int, lines: Str) -> Bool {
+  only_says(
+    "roads.csv: line {line}: this closed stretch may overlap other rows of road 1 (lines {lines})"
+  )
+}
+
+test "a closure over several stretches isn't ignored" {
+  day = example_day.replace("Hella", "Vík").replace("Reykjavík", "Hella")
+  expect run_on(concat([example_roads, "1,Hvolsvöllur,Vík,75,all\n"]), day) == 2
+  expect says_overlap(22, "18, 19, 20")
+}
+
+test "a through row doesn't undo a closure, even one that's for another vehicle" {
+  closed = example_roads.replace("Hveragerði,40,", "Hveragerði,40,{each("all", "bus")}")
+  expect run_on(concat([closed, "1,Reykjavík,Selfoss,55,\n"]), example_day) == 2
+  expect says_overlap(14, "15, 22")
+}
+
+// Drives from Selfoss to Hella, where the Ring Road is closed.
+fn run_on_ring(minutes_round: Int) -> u8 {
+  road_table = """
+    road,from,to,minutes,closed_to
+    1,Selfoss,Hella,30,all
+    1,Hella,Akureyri,300,
+    1,Akureyri,Selfoss,{minutes_round - 300},
+    30,Selfoss,Flúðir,35,
+    30,Flúðir,Hella,45,
+    """
+  run_on(road_table, example_day.replace(`"Reykjavík"`, `"Selfoss"`))
+}
+
+test "a closure is refused if the way round by its own road takes 600 minutes" {
+  expect run_on_ring(600) == 2
+  expect says_overlap(2, "3, 4")
+}
+
+test "a stretch of the Ring Road can be closed, and another road leads round it" {
+  expect run_on_ring(601) == 0
+  expect Stdout.out.contains("09:30-10:05  Drive road 30 to Flúðir\n")
+  expect not Stdout.out.contains("Drive road 1 ")
+}
+
+test "a loop with no closure is accepted" {
+  expect run_on(concat([example_roads, "1,Hvolsvöllur,Vík,70,\n"]), example_day) == 0
+}
