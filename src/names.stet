@@ -25,9 +25,9 @@ pub Name is Shown, FromText {
 
 // Is the same for two names that are alike: they differ only in case, in accents, or in whether
 // þ, ð and æ are spelled out. text_search.fold would also merge other letters, such as ŋ and n.
-pub fn Name.key(self) -> Text {
+pub fn key(spelling: Str) -> Text {
   var plain = ""
-  for char in unicode.nfd(unicode.name_key(@spelling)).chars {
+  for char in unicode.nfd(unicode.name_key(spelling)).chars {
     match char {
       'þ' => plain.add("th")
       'ð' => plain.add("d")
@@ -43,6 +43,8 @@ pub fn Name.key(self) -> Text {
 
   plain
 }
+
+pub fn Name.key(self) -> Text { key(@spelling) }
 
 expect Name.read(each("Vík í Mýrdal", "Vi\u{301}k\u{a0}í  Mýr\u{ad}dal"))?.spelling
   == "Vík í Mýrdal"

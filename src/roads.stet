@@ -1,5 +1,6 @@
 // The desk's road table.
 import csv
+import ./closures
 import ./names { Name }
 
 pub table Vehicle | word: Str {
@@ -88,6 +89,10 @@ fn Row.stretch(self) -> (Text, Text, Text) {
 }
 
 pub fn parse(text: Str) -> List<Road> {
+  claim if succeeds {
+    every row in 0..result.size { not closures.may_overlap(result, row) }
+  }
+
   var reader = csv.named_reader(text, ',')
   var roads = List<Road>(), lines = Map<(Text, Text, Text), Int>()
   var places = Map<Text, Mention>()

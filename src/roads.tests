@@ -1,5 +1,6 @@
 import csv
 import random
+import ./samples { quickest_drive }
 
 const header = "road,from,to,minutes,closed_to\n"
 
@@ -66,3 +67,90 @@ test "a bad time or name is refused" {
 }
 
 test "a table with no roads is refused" { expect parse(header) fails BadTable.no_roads }
+
+// The road runs through P0, P1 and so on, and each stretch has a row. The desk has some through
+// rows too, and closes it between any two places, by marking the row that has those ends or adding
+// one.
+test "a car can never get past a closure on the only road" (seed: u64) {
+  var rng = random.new(seed), text: Text = header
+  last = rng.between(1, 6)
+  lengths = List.filled_by(last, _ => rng.between(0, 50))
+  first_closed = rng.below(last)
+  closure = (first_closed, rng.between(first_closed + 1, last))
+  var rows = List<Text>()
+  for from in 0..last {
+    for to in from + 1..=last {
+      is_closed = (from, to) == closure
+      if not is_closed and to > from + 1 and rng.chance(0.9) { continue }
+      ends = if rng.chance(0.5) { "P{from},P{to}" } else { "P{to},P{from}" }
+      rows.push("1,{ends},{lengths[from..to].sum()},{if is_closed { "car" } else { "" }}\n")
+    }
+  }
+
+  rng.shuffle(edit rows)
+  text.add(rows.join(""))
+  roads = parse(text) catch _ {
+    expect rows.size > last  // With just a row for each stretch, any of them can be closed.
+    return
+  }
+
+  expect quickest_drive(roads, :car, "P0", "P{last}") is none
+}
+
+// Has two roads, rows that end where they start, and ways round of about 600 minutes and of none.
+fn random_roads(seed: u64) -> List<Road> {
+  var rng = random.new(seed), roads = List<Road>()
+  spellings: List<Text> = ["Þjóðvegur", "thjodvegur", "ÞJODVEGUR", "2"]
+  lengths: List<u16> = [0, 0, 1, 100, 200, 299, 300, 300, 301, 600, 65535]
+  for from in 0..6 {
+    for to in from..6 {
+      if rng.chance(0.5) { continue }
+      (one, other) = if rng.chance(0.5) { (from, to) } else { (to, from) }
+      roads.push(Road {
+        name: spellings[rng.below(spellings.size)],
+        from: "P{one}",
+        to: "P{other}",
+        minutes: lengths[rng.below(lengths.size)],
+        closed_to: if rng.chance(0.3) { rng.sample(Vehicle.all, 1) } else { [] },
+      })
+    }
+  }
+
+  roads.push(Road { name: "3", from: "P0", to: "P1", minutes: 5 })
+  rng.shuffle(edit roads)
+  roads
+}
+
+// Each row has a blank line before it, so that a line's number isn't just a count of rows.
+fn spaced_table(roads: [Road]) -> Text {
+  header
+    + roads
+      .map(road => {
+        closed_to = road.closed_to.map(vehicle => vehicle.word).join(" ")
+        "\n{road.name},{road.from},{road.to},{road.minutes},{closed_to}\n"
+      })
+      .join("")
+}
+
+fn other_rows_of(roads: [Road], closed: Road) -> List<Road> {
+  roads.filter(road => road != closed and road.name.to_int() == closed.name.to_int())
+}
+
+// A plain model of the rule, which returns the first row that's a mistake.
+fn first_mistake(roads: [Road]) -> Size? {
+  roads.find_where(road => {
+    minutes = quickest_drive(other_rows_of(roads, road), none, road.from, road.to) else return false
+    not road.closed_to.is_empty() and road.from != road.to and minutes <= 600
+  })
+}
+
+test "a table is refused exactly when a closed row has a way round by its own road" (seed: u64) {
+  roads = random_roads(seed)
+  read = parse(spaced_table(roads)) catch _ {
+    expect first_mistake(roads) is not none
+    return
+  }
+
+  expect first_mistake(roads) is none
+  expect read == roads
+}
