@@ -1,11 +1,11 @@
 # Notes
 
 ## Open questions
-- **Should a row that closes a road have to match a stretch in the table?** Each row is a stretch of
-  its own. So a closure that's added with other ends leaves the old row open, and a plan may use it.
-  The alternative is a separate list of closures, each of which has to name a stretch that exists.
-- **Is a stroke through a letter an accent?** Here ø, đ and ł are read as o, d and l, since ø is typed
-  for ö, and Đ looks just like Ð. Other letters, such as œ, stay as they are.
+- **Should a closure over more than 600 minutes of road be caught?** It looks just like a closed
+  stretch of the Ring Road, so it's accepted, and a plan may drive the rows beneath it. Refusing a
+  closed row that itself takes more than 600 minutes would catch it.
+- **Is a stroke through a letter an accent?** Here ø, đ and ł are read as o, d and l, since ø is
+  typed for ö, and Đ looks just like Ð. Other letters, such as œ, stay as they are.
 
 ## Rules that must always hold
 1. I'm never sent to an outdoor sight in the dark, not even for the last minute of the visit.
@@ -15,7 +15,10 @@
 5. I can follow the plan: each step starts where the last one ended, and gets its full time.
 6. The new plan is never less enjoyable than the old planner's.
 7. Every sight that I listed is either in the plan, or I'm told what really keeps it out.
-8. A place or a sight never counts as two because of its case, its accents, or þ, ð or æ spelled out.
+8. A place or a sight never counts as two because of its case, its accents, or þ, ð or æ spelled
+   out.
+9. A table is never accepted if it closes a stretch while other rows of that road join the same two
+   places within 600 minutes.
 
 ## Other rules that a user would notice
 - A run plans one day, with one span of daylight.
@@ -36,6 +39,9 @@
 - Two rows whose roads and ends are alike, either way round, are refused, so that an old open row
   can't undo a new closure. So is a word in `closed_to` that isn't known, and an unknown field in
   the day.
+- A closed row that may overlap others is reported after any other mistake in the table. The message
+  names the first such row, its road as that row spells it, and the lines of a quickest way by the
+  other rows, in rising order. A closed row that ends where it starts overlaps nothing.
 - Names are read and printed without characters that can't be seen, and with one plain space between
   words. It makes no difference whether an accented letter is typed as one character or two.
 - A start or lodging that isn't in the road table is refused, while a sight that isn't there is left

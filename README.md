@@ -54,6 +54,20 @@ and closures are made up, so don't drive by them.
     35,Geysir,Gullfoss,10,
     F35,Gullfoss,Kerlingarfjöll,90,car camper bus
 
+**To record a closure,** fill in `closed_to` on each stretch's own row. Don't add a row for the whole
+closure, and take out any through row that covers a closed stretch. A table is refused if a row is
+closed to any vehicle while other rows of the same road, closed or not, join its two ends in 600
+minutes or less:
+
+    daylight: roads.csv: line 22: this closed stretch may overlap other rows of road 1 (lines 18, 19, 20)
+
+If those rows are a real branch of the road, give the branch another name. A stretch of the Ring
+Road can be closed, since the other way round takes longer. Rows are the same road if their road
+names are alike, as described below.
+
+A closure can still go unnoticed if an end or its road is misspelled in some other way, or isn't in
+the table, or if the rows that it covers take more than 600 minutes.
+
 **The day** is JSON. A rating is a whole number from 1 up, and a plan's enjoyment is the sum of the
 ratings of the sights that it visits. A sight's `place` is its name unless it's given, and every
 other field is required. Write a time after midnight as `24:04`.
@@ -69,9 +83,9 @@ other field is required. Write a time after midnight as `24:04`.
       ]
     }
 
-**Two names are alike** if they're the same once case and accents are ignored (ö is o), and þ is read
-as th, ð as d and æ as ae. Two sights with names that are alike are refused, as are two rows for one
-stretch and two spellings of one place in the table. Any other difference makes another name, so
+**Two names are alike** if they're the same once case and accents are ignored (ö is o), and þ is
+read as th, ð as d and æ as ae. Two sights with names that are alike are refused, as are two rows
+for one stretch and two spellings of one place in the table. Any other spelling is another name, so
 `Lava Centre` and `Lava Center` are two sights, and both count. A start, a lodging or a sight's
 place has to be spelled as it is in the table, with its case and accents.
 
@@ -92,6 +106,9 @@ Every drive time from the Python is checked too, even one that neither plan take
 the times are accepted exactly when each is the quickest by roads that are open to the vehicle.
 
 **Proved,** for the road table and the day as they were read.
+- No table is accepted if it closes a stretch while other rows of that road join the same two places
+  within 600 minutes. The search for such a row finds the first one and a quickest way round it, and
+  finds nothing in any other table. Which names are alike is only tested.
 - The stops beside a total are the itinerary's visits, in order. The total is the sum of their
   ratings, each counted once.
 - The new total is at least that of the stops that the old planner gave.
@@ -113,9 +130,9 @@ its own assumptions, such as that the exact search's stops fit and have the tota
 If one failed, the command would stop with exit code 101 and print no plan.
 
 **Only tested.**
-- Reading the two files, which includes matching names however they're typed, and refusing a sight
-  that's listed twice or a closure that's out of place.
-- The printed words, and the exit codes.
+- Reading the two files, which includes matching names however they're typed, and refusing names
+  that are alike or a closure that's in the wrong column.
+- The printed words and line numbers, and the exit codes.
 - That the old planner's stops follow the nearest-next rule. They're compared with a plain model on
   drawn days, but a run only checks that they can be followed.
 - That there's a plan whenever the lodging can be reached on time.

@@ -41,6 +41,7 @@ pub type BadTable =
   | unknown_column(line: Int, cell: Text)
   | repeated(line: Int, first: Int)
   | respelled(line: Int, place: Text, first: Mention)
+  | overlaps(line: Int, road: Text, way: List<Int>)
 
 pub data Mention { line: Int, spelling: Text }
 
@@ -55,6 +56,8 @@ pub BadTable is Shown {
       :repeated(line, first) => "line {line}: this stretch of road is already on line {first}"
       :respelled(line, place, first) =>
         "line {line}: {place} is written as {first.spelling} on line {first.line}"
+      :overlaps(line, road, way) => "line {line}: this closed stretch may overlap other rows of "
+        + "road {road} (lines {way.map(other => "{other}").join(", ")})"
     }
   }
 }
@@ -124,5 +127,11 @@ pub fn parse(text: Str) -> List<Road> {
   }
 
   if roads.is_empty() { fail BadTable.no_roads }
+  if closures.first_overlap(roads) is some(overlap) {
+    row_lines = lines.values()  // A Map keeps its order, so these are in the order of the rows.
+    way = overlap.way.map(row => row_lines[row]).sorted()
+    fail BadTable.overlaps(row_lines[overlap.row], roads[overlap.row].name, way)
+  }
+
   roads
 }

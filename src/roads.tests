@@ -146,11 +146,34 @@ fn first_mistake(roads: [Road]) -> Size? {
 
 test "a table is refused exactly when a closed row has a way round by its own road" (seed: u64) {
   roads = random_roads(seed)
-  read = parse(spaced_table(roads)) catch _ {
-    expect first_mistake(roads) is not none
+  read = parse(spaced_table(roads)) catch BadTable.overlaps(line, name, way) {
+    row = first_mistake(roads) else panic("the table has no mistake")
+    expect line == 2 * row + 3 and name == roads[row].name and way.is_sorted()
+    expect_quickest_way(roads, roads[row], way.map(other => roads[(other - 3) / 2]))
     return
   }
 
   expect first_mistake(roads) is none
   expect read == roads
+}
+
+fn expect_quickest_way(roads: [Road], closed: Road, way: [Road]) {
+  others = other_rows_of(roads, closed)
+  least = quickest_drive(others, none, closed.from, closed.to)
+  expect way.all(road => others.has(road)) and way.sum(road => Int(road.minutes)) == least
+  expect quickest_drive(way, none, closed.from, closed.to) == least
+
+  // No row is spare, not even one that takes no time.
+  for at in 0..way.size {
+    expect quickest_drive(way[..at] + way[at + 1..], none, closed.from, closed.to) is none
+  }
+}
+
+test "any other mistake in the table is reported ahead of an overlap" {
+  overlap = "{header}1,A,C,9,all\n1,A,B,5,\n1,B,C,5,\n"
+  expect parse(overlap) fails BadTable.overlaps(2, "1", [3, 4])
+  expect parse("{overlap}1,C,A,5,\n") fails BadTable.repeated(5, 2)
+  expect parse("{overlap}2,c,D,5,\n") fails BadTable.respelled(5, "c", _)
+  expect parse("{overlap}2,C,D,5,yes\n") fails BadTable.unknown_vehicle(5, "yes")
+  expect parse("{overlap}2,C,D,,\n") fails csv.RecordError { line: 5, .. }
 }
