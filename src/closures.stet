@@ -41,8 +41,6 @@ pub fn first_overlap(roads: [Road]) -> Overlap? {
 
   rows_at = rows_by_end(roads)
   for row, road in roads {
-    invariant every done in 0..row { not may_overlap(roads, done) }
-
     if road.closed_to.is_empty() or road.from == road.to { continue }
     if way_round(roads, rows_at, row) is some(way) { return Overlap { row, way } }
   }

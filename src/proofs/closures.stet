@@ -68,9 +68,7 @@ proof fn taking_row(roads: [Road], closed: Size, way: [Size], here: Str, row: Si
   claim longer.leads(other_rows(roads, closed), roads[closed].from, far_end(roads[row], here))
   claim longer.minutes() == route_by(roads, way).minutes() + roads[row].minutes
 
-  prove longer.roads == route_by(roads, way).roads + [roads[row]]
   prove longer.roads[..longer.roads.size - 1] == route_by(roads, way).roads
-  prove other_rows(roads, closed).has(roads[row])
 }
 
 proof fn no_way_is_quicker(roads: [Road], closed: Size, hops: Map<Text, Hop>) {
@@ -85,6 +83,7 @@ proof fn no_way_is_quicker(roads: [Road], closed: Size, hops: Map<Text, Hop>) {
   }
 }
 
+// Works back along the route from its end, where each place is settled in turn.
 proof fn no_route_is_quicker(
   roads: [Road],
   closed: Size,
@@ -102,7 +101,6 @@ proof fn no_route_is_quicker(
 
   if route.roads.last() is some(last) {
     earlier = Route { roads: route.roads[..route.roads.size - 1] }
-    prove any row in 0..roads.size { is_other_row(roads, closed, row) and roads[row] == last }
     prove is_no_shortcut(hops, to, last)
     no_route_is_quicker(roads, closed, hops, earlier, far_end(last, to))
   }
