@@ -90,7 +90,8 @@ for one stretch and two spellings of one place in the table. Any other spelling 
 place has to be spelled as it is in the table, with its case and accents.
 
 A day with 30 sights takes about 0.1 s, and one with 500 sights on 4,900 roads about 3 s. The
-slowest day for the exact search, where 19 of 20 sights fit, takes about 2 s and 45 MB.
+slowest day for the exact search, where 19 of 20 sights fit, takes about 2 s and 45 MB. Checking the
+closures adds about 0.3 s for a road of 5,000 one-minute stretches that are all closed.
 
 ## What you can rely on
 **Checked on every run.** Whatever the Python or the search proposes, both itineraries are checked
