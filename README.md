@@ -66,7 +66,8 @@ Road can be closed, since the other way round takes longer. Rows are the same ro
 names are alike, as described below.
 
 A closure can still go unnoticed if an end or its road is misspelled in some other way, or isn't in
-the table, or if the rows that it covers take more than 600 minutes.
+the table. So can one whose other rows take more than 600 minutes, or one under a through row whose
+remaining stretches have no rows of their own.
 
 **The day** is JSON. A rating is a whole number from 1 up, and a plan's enjoyment is the sum of the
 ratings of the sights that it visits. A sight's `place` is its name unless it's given, and every
