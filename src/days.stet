@@ -7,7 +7,39 @@ import ./roads { Vehicle }
 pub type Rating = u16 where it >= 1
 pub type VisitMinutes = u16 where it >= 1
 
-pub data Sight { name: Text, place: Text, minutes: VisitMinutes, rating: Rating, outdoor: Bool }
+pub data Span { opens: Minute, closes: Minute }
+
+// The last three fields are the sight's times. An empty list allows no visit, and none allows any.
+pub data Sight {
+  name: Text,
+  place: Text,
+  minutes: VisitMinutes,
+  rating: Rating,
+  outdoor: Bool,
+  open: List<Span>? = none,
+  starts: List<Minute>? = none,
+  booked: Minute? = none,
+}
+
+// What it means for a visit that begins then to keep to the sight's times.
+pub spec fn Sight.is_within_times(self, start: Int) -> Bool {
+  (if @open is some(spans) {
+    any span in spans { span.opens <= start and start + @minutes <= span.closes }
+  })
+    and (if @starts is some(times) {
+      any time in times { time == start }
+    })
+    and (if @booked is some(time) { time == start })
+}
+
+pub fn Sight.times_allow(self, start: Minute) -> Bool {
+  claim result == @is_within_times(start)
+
+  if @booked is some(time) and time != start { return false }
+  if @starts is some(times) and not times.has(start) { return false }
+  spans = @open else return true
+  spans.any(span => span.opens <= start <= span.closes - @minutes)
+}
 
 pub data Day {
   vehicle: Vehicle,

@@ -38,6 +38,7 @@ spec fn is_allowed(roads: [Road], day: Day, step: Step) -> Bool {
       and step.to == sight.place
       and step.end - step.start == sight.minutes
       and (not sight.outdoor or (day.sunrise <= step.start and step.end <= day.sunset))
+      and sight.is_within_times(step.start)
   }
 }
 
@@ -77,6 +78,7 @@ fn step_passes(roads: [Road], day: Day, step: Step) -> Bool {
     :visit(index) => {
       sight = day.sights.get(index) else return false
       if sight.outdoor and (step.start < day.sunrise or step.end > day.sunset) { return false }
+      if not sight.times_allow(step.start) { return false }
       step.from == sight.place and step.to == sight.place and minutes == sight.minutes
     }
   }
@@ -176,4 +178,14 @@ pub proof fn does_no_harm(itinerary: Itinerary, minute: Int) {
   claim every later in 0..itinerary.steps.size {
     every earlier in 0..later { itinerary.steps[earlier].end <= itinerary.steps[later].start }
   }
+}
+
+// Nobody is at a sight at any minute when it's shut, or turns up for a tour that doesn't run then.
+pub proof fn meets_no_locked_door(itinerary: Itinerary, step: Step, sight: Size, minute: Int) {
+  require itinerary.steps.has(step), step.action == :visit(sight)
+  claim if itinerary.day.sights[sight].open is some(spans) and step.start <= minute < step.end {
+    any span in spans { span.opens <= minute < span.closes }
+  }
+
+  claim if itinerary.day.sights[sight].starts is some(times) { times.has(step.start) }
 }

@@ -1,3 +1,4 @@
+import ./days { Sight, Span }
 import ./samples { coast, outdoors, winter_day }
 
 fn falls_day() -> Day {
@@ -28,6 +29,37 @@ test "an outdoor visit may touch sunrise or sunset, but not cross them" {
 
 test "an indoor visit may be in the dark" {
   expect is_accepted(outing([see_falls(560, 620)]), winter_day([samples.museum("Falls", 60, 1)]))
+}
+
+fn falls_hall() -> Sight { samples.museum("Falls", 60, 1) }
+
+fn accepts_visit(sight: Sight, start: Minute) -> Bool {
+  is_accepted(outing([see_falls(start, start + 60)]), winter_day([sight]))
+}
+
+test "a visit lies within one span of the opening hours, ends included" {
+  open = [Span { opens: 600, closes: 700 }, Span { opens: 701, closes: 800 }]
+  expect accepts_visit(Sight { ..falls_hall(), open }, each(600, 640, 701, 740))
+  expect not accepts_visit(Sight { ..falls_hall(), open }, each(599, 641, 700, 741))
+}
+
+test "a visit begins exactly at a start time, or when it's booked" {
+  sight = each(Sight { ..falls_hall(), starts: [600, 700] }, Sight { ..falls_hall(), booked: 700 })
+  expect accepts_visit(sight, 700)
+  expect not accepts_visit(sight, each(699, 701))
+}
+
+test "a visit keeps to all of a sight's times, and to daylight" {
+  open = [Span { opens: 600, closes: 800 }]
+  sight = Sight { ..falls_hall(), outdoor: true, open, starts: [600, 700, 780] }
+  expect accepts_visit(sight, 700)
+  expect not accepts_visit(sight, each(600, 780))
+  expect not accepts_visit(Sight { ..sight, booked: 710 }, each(700, 710))
+}
+
+test "an empty list of times allows no visit" {
+  sight = each(Sight { ..falls_hall(), open: [] }, Sight { ..falls_hall(), starts: [] })
+  expect not accepts_visit(sight, 700)
 }
 
 test "the day starts no earlier than asked, and ends at the lodging on time" {
