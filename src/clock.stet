@@ -1,7 +1,9 @@
 // Times on the day of the drive, as minutes after the midnight that begins it. Hours from 24 on are
 // in the following night, as in a timetable, since Iceland's midsummer sun sets after midnight.
 
-pub type Minute = Int where 0 <= it < 48 * 60
+pub const minute_count = 48 * 60
+
+pub type Minute = Int where 0 <= it < minute_count
 
 // A time as it's written in a file, such as 09:30.
 pub data Time { minute: Minute }

@@ -1,7 +1,7 @@
-import ./samples { best_possible, coast, museum, random_trip, shuffled_sights, trip_on, winter_day }
+import ./samples { best_possible, coast, museum, each_trip, shuffled_sights, trip_on, winter_day }
 
 test "it does as well as trying every order" (seed: u64) {
-  (roads, day) = random_trip(seed, 8)
+  (roads, day) = each_trip(seed, 8)
   trip = trip_on(roads, day)
   if not trip.can_reach(trip.lodging()) { return }
   (most, _) = best_possible(trip, [], shuffled_sights(trip, seed))

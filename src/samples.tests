@@ -1,6 +1,7 @@
 // Roads and days for the tests of several modules.
 import random
-import ./days { Day, Sight }
+import ./clock { Minute }
+import ./days { Day, Sight, Span }
 import ./old_planner { OldPlanner }
 import ./roads { Road, Vehicle }
 import ./trips { Trip }
@@ -78,6 +79,41 @@ pub fn random_trip(seed: u64, sight_count: Size) -> (List<Road>, Day) {
   (roads, day)
 }
 
+// Returns rising times from 08:00 on. Most are a multiple of five minutes, so that they often tie
+// with an arrival, and the others just miss.
+fn random_times(count: Int, edit rng: random.Rng) -> List<Minute> {
+  var times = List<Minute>(), now = 475
+  for _ in 0..count {
+    now += 5 * rng.between(1, 40)
+    times.push(now + if rng.chance(0.1) { rng.between(-1, 1) } else { 0 })
+  }
+
+  times
+}
+
+// The same, but about half of the sights have opening hours, start times or both.
+pub fn timed_trip(seed: u64, sight_count: Size) -> (List<Road>, Day) {
+  (roads, plain) = random_trip(seed, sight_count)
+  var day = plain, rng = random.new(~seed)
+  for edit sight in day.sights {
+    if rng.chance(0.4) {
+      ends = random_times(2 * rng.below(4), edit rng)
+      sight.open = List.filled_by(ends.size / 2, at => {
+        Span { opens: ends[2 * at], closes: ends[2 * at + 1] }
+      })
+    }
+
+    if rng.chance(0.3) { sight.starts = random_times(rng.below(7), edit rng) }
+  }
+
+  (roads, day)
+}
+
+// Has a test run on each kind of day.
+pub fn each_trip(seed: u64, sight_count: Size) -> (List<Road>, Day) {
+  each(random_trip(seed, sight_count), timed_trip(seed, sight_count))
+}
+
 // A plain model of the drive times, which shares nothing with the Python.
 pub fn quickest_drive(roads: [Road], vehicle: Vehicle?, from: Str, to: Str) -> Int? {
   var best = Map<Text, Int>()
@@ -119,15 +155,39 @@ pub fn shuffled_sights(trip: Trip, seed: u64) -> List<Size> {
   sights
 }
 
+pub fn is_timed(sight: Sight) -> Bool {
+  (sight.open, sight.starts, sight.booked) != (none, none, none)
+}
+
+// A plain model of a possible start.
+pub fn can_start(day: Day, sight: Sight, start: Int) -> Bool {
+  end = start + sight.minutes
+  if sight.outdoor and not (day.sunrise <= start and end <= day.sunset) { return false }
+  if sight.open is some(spans) and spans.all(span => start < span.opens or end > span.closes) {
+    return false
+  }
+
+  if sight.starts is some(times) and times.all(time => time != start) { return false }
+  sight.booked is none or sight.booked == Minute.of(start)
+}
+
 // A plain model of the rules for an order of stops, which waits a minute at a time.
 pub fn fits(trip: Trip, stops: [Size], grace: Int = 0) -> Bool {
   var here = trip.start(), now: Int = trip.day.leave
   for stop in stops {
     sight = trip.day.sights[stop]
     now += trip.drive(here, stop)
-    while sight.outdoor and now < trip.day.sunrise { now += 1 }
+    if is_timed(sight) {
+      while not can_start(trip.day, sight, now) {
+        if now > trip.day.arrive_by { return false }
+        now += 1
+      }
+    } else {
+      while sight.outdoor and now < trip.day.sunrise { now += 1 }
+      if sight.outdoor and now + sight.minutes > trip.day.sunset + grace { return false }
+    }
+
     now += sight.minutes
-    if sight.outdoor and now > trip.day.sunset + grace { return false }
     here = stop
   }
 

@@ -35,21 +35,18 @@ pub fn Tour.of(trip: Trip, take stops: List<Size>) -> Tour? {
   if now + trip.drive(here, trip.lodging()) > day.arrive_by { return none }
 
   for at, stop in reverse stops {
-    sight = day.sights[stop]
     leave_by = gaps[at + 1].latest_arrival - trip.drive(stop, gaps[at + 1].to)
-    end_by = if sight.outdoor { min(leave_by, day.sunset) } else { leave_by }
-    gaps[at].latest_arrival = end_by - sight.minutes
+    gaps[at].latest_arrival = trip.latest_arrival(stop, leave_by)
   }
 
   enjoyment = stops.sum(stop => Int(day.sights[stop].rating))
   Tour { stops, enjoyment, driving, gaps }
 }
 
-// Returns none if the visit would run into the dark.
+// Returns none if the visit would run into the dark, or it's too late for any start.
 pub fn end_of_visit(trip: Trip, stop: Size, arrival: Int) -> Int? {
-  sight = trip.day.sights[stop]
-  end = trip.visit_start(stop, arrival) + sight.minutes
-  if sight.outdoor and end > trip.day.sunset { none } else { end }
+  start = trip.visit_start(stop, arrival)
+  if trip.overrun_at(stop, start) > 0 { none } else { start + trip.day.sights[stop].minutes }
 }
 
 // Returns the minutes of driving and visiting that the sight would add as stop number `at`, or none

@@ -1,7 +1,7 @@
-import ./samples { fits, random_trip, shuffled_sights, trip_on }
+import ./samples { fits, each_trip, shuffled_sights, trip_on }
 
 test "a tour fits just when the plain model says so" (seed: u64) {
-  (roads, day) = random_trip(seed, 5)
+  (roads, day) = each_trip(seed, 5)
   trip = trip_on(roads, day)
   if not trip.can_reach(trip.lodging()) { return }
   order = shuffled_sights(trip, seed)
@@ -11,7 +11,7 @@ test "a tour fits just when the plain model says so" (seed: u64) {
 }
 
 test "the quick test of an insertion agrees with the plain model" (seed: u64) {
-  (roads, day) = random_trip(seed, 8)
+  (roads, day) = each_trip(seed, 8)
   trip = trip_on(roads, day)
   if not trip.can_reach(trip.lodging()) { return }
   var tour = Tour.of(trip, []) else return

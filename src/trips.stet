@@ -1,15 +1,26 @@
 // A day together with the old planner's drive times, which is all that it takes to time an order of
 // stops. A point is an index: first the day's sights, then its start, then its lodging.
+import ./clock { Minute }
 import ./days { Day }
 import ./roads { Road, open_roads }
 import ./routes { Network, is_quickest }
+import ./starts { are_first_starts }
 
 pub type Trip {
   pub readonly roads: List<Road>,
   pub readonly day: Day,
   drive_minutes: List<List<Size?>>,
+  // It's none for a sight that has no times.
+  first_starts: List<List<Minute>?>,
 }
   claim are_quickest(@roads, @day, @drive_minutes)
+  claim @first_starts.size == @day.sights.size and every at, sight in @day.sights {
+    if @first_starts[at] is some(firsts) {
+      sight.has_times() and are_first_starts(@day, sight, firsts)
+    } else {
+      not sight.has_times()
+    }
+  }
 
 pub spec fn are_quickest(roads: [Road], day: Day, drive_minutes: [List<Size?>]) -> Bool {
   drive_minutes.size == day.sights.size + 2
@@ -42,7 +53,11 @@ pub fn Trip.of(roads: [Road], day: Day, take drive_minutes: List<List<Size?>>) -
     if row != quickest { return none }
   }
 
-  Trip { roads, day, drive_minutes }
+  first_starts = day.sights.map(sight => {
+    if sight.has_times() { some(starts.first_starts(day, sight)) } else { none }
+  })
+
+  Trip { roads, day, drive_minutes, first_starts }
 }
 
 // There's only one right answer, so a row that differs from a right one is wrong.
@@ -72,9 +87,31 @@ pub fn Trip.drive(self, from: Size, to: Size) -> Size {
   @drive_minutes[from][to] else panic("only points that can be reached are driven between")
 }
 
-// Someone who reaches an outdoor sight before sunrise waits for it.
+// Someone who's early waits, for sunrise or the first possible start. A visit that's too late for
+// any is timed from the arrival.
 pub fn Trip.visit_start(self, sight: Size, arrival: Int) -> Int {
+  if @first_starts[sight] is some(firsts) { return firsts.get(arrival) else arrival }
   if @day.sights[sight].outdoor { max(arrival, @day.sunrise) } else { arrival }
+}
+
+// Returns none if the sight has no times, or no possible start.
+pub fn Trip.last_start(self, sight: Size) -> Minute? { (try @first_starts[sight]).last() }
+
+// Returns the minutes by which a visit that begins then is after the sight's last possible start,
+// or runs past sunset if it has no times. It's 0 or less just if the visit is in time.
+pub fn Trip.overrun_at(self, sight: Size, start: Int) -> Int {
+  if @first_starts[sight] is some(firsts) { return start - (firsts.size - 1) }
+  if @day.sights[sight].outdoor { start + @day.sights[sight].minutes - @day.sunset } else { 0 }
+}
+
+// Returns the latest arrival for a visit that has to end by then, supposing that one can.
+pub fn Trip.latest_arrival(self, stop: Size, leave_by: Int) -> Int {
+  sight = @day.sights[stop]
+  if @first_starts[stop] is some(firsts) {
+    return firsts.partition_point(start => start + sight.minutes <= leave_by) - 1
+  }
+
+  (if sight.outdoor { min(leave_by, @day.sunset) } else { leave_by }) - sight.minutes
 }
 
 // The rest is for claims. It times an order of stops in which nobody loses a minute.
