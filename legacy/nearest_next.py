@@ -4,10 +4,12 @@ Times are in minutes after midnight. Every road can be driven both ways.
 """
 
 import heapq
+from bisect import bisect_left
 from collections import defaultdict, namedtuple
 
 Road = namedtuple("Road", "ends minutes closed_to")
-Sight = namedtuple("Sight", "place minutes outdoor")
+# `open` has pairs of an opening and a closing time. None in the last three fields allows any time.
+Sight = namedtuple("Sight", "place minutes outdoor open starts booked", defaults=[None] * 3)
 Day = namedtuple("Day", "start leave lodging arrive_by sunrise sunset sights")
 
 
@@ -56,30 +58,58 @@ class RoadMap:
         return indexes[::-1]
 
 
-def _end_of_visit(day, times, here, now, sight):
+def _possible_starts(day, sight):
+    """Returns, in order, the minutes at which a visit could begin."""
+    first, last = (day.sunrise, day.sunset) if sight.outdoor else (day.leave, day.arrive_by)
+    starts = set(range(first, last - sight.minutes + 1))
+    if sight.open is not None:
+        spans = (range(opens, closes - sight.minutes + 1) for opens, closes in sight.open)
+        starts &= set().union(*spans)
+    if sight.starts is not None:
+        starts &= set(sight.starts)
+    if sight.booked is not None:
+        starts &= {sight.booked}
+    return sorted(starts)
+
+
+def _end_of_visit(day, times, here, now, sight, starts):
     """Returns when a visit would end if the visitor drove there now, or None if it doesn't fit."""
     there, onward = times[here][sight.place], times[sight.place][day.lodging]
-    if there is None or onward is None:
+    if there is None or onward is None or not starts or now + there > starts[-1]:
         return None
-    start = max(now + there, day.sunrise) if sight.outdoor else now + there
-    end = start + sight.minutes
-    if (sight.outdoor and end > day.sunset) or end + onward > day.arrive_by:
-        return None
-    return end
+    end = starts[bisect_left(starts, now + there)] + sight.minutes
+    return end if end + onward <= day.arrive_by else None
+
+
+def _keeps_bookings(day, times, starts, last, now, bookings):
+    """Says whether all the other bookings, and the lodging, can be kept after a visit ends now."""
+    here = day.sights[last].place
+    for index in bookings:
+        if index != last:
+            now = _end_of_visit(day, times, here, now, day.sights[index], starts[index])
+            if now is None:
+                return False
+            here = day.sights[index].place
+    return True
 
 
 def plan(day, times):
     """Returns the indexes of the sights to visit, in order. A tie goes to the one listed first."""
     order, left = [], dict(enumerate(day.sights))
     here, now = day.start, day.leave
+    starts = [_possible_starts(day, sight) for sight in day.sights]
     while True:
         choices = [
             (times[here][sight.place], index, end)
             for index, sight in left.items()
-            if (end := _end_of_visit(day, times, here, now, sight)) is not None
+            if (end := _end_of_visit(day, times, here, now, sight, starts[index])) is not None
         ]
-        if not choices:
+        bookings = [index for index, sight in left.items() if sight.booked is not None]
+        bookings.sort(key=lambda index: left[index].booked)
+        for _, nearest, end in sorted(choices):
+            if _keeps_bookings(day, times, starts, nearest, end, bookings):
+                break
+        else:
             return order
-        _, nearest, now = min(choices)
-        here = left.pop(nearest).place
+        here, now = left.pop(nearest).place, end
         order.append(nearest)

@@ -9,6 +9,11 @@ def road_map(roads, vehicle):
     return nearest_next.RoadMap(table, vehicle)
 
 
+def old_sight(sight):
+    spans = None if sight.open is None else [(span.opens, span.closes) for span in sight.open]
+    return nearest_next.Sight(sight.place, sight.minutes, sight.outdoor, spans, sight.starts, sight.booked)
+
+
 def plan(roads, day):
     points = [sight.place for sight in day.sights] + [day.start, day.lodging]
     times = road_map(roads, day.vehicle).drive_times(points)
@@ -19,7 +24,7 @@ def plan(roads, day):
         arrive_by=day.arrive_by,
         sunrise=day.sunrise,
         sunset=day.sunset,
-        sights=[nearest_next.Sight(sight.place, sight.minutes, sight.outdoor) for sight in day.sights],
+        sights=[old_sight(sight) for sight in day.sights],
     )
     return Answer(
         drive_minutes=[[times[origin][destination] for destination in points] for origin in points],

@@ -1,4 +1,6 @@
-import ./samples { coast, modeled_drives, nearest_next, outdoors, random_trip, winter_day }
+import ./samples {
+  coast, each_trip, modeled_drives, nearest_next, outdoors, random_trip, winter_day,
+}
 
 test "the old planner takes the nearest sight, whatever its rating" {
   day = winter_day([outdoors("Beach", 200, 10), outdoors("Falls", 60, 1), outdoors("Hut", 5, 5)])
@@ -20,6 +22,6 @@ test "the drive times are the quickest by open roads" (seed: u64) {
 }
 
 test "the old planner's order is the nearest-next rule's" (seed: u64) {
-  (roads, day) = random_trip(seed, 8)
+  (roads, day) = each_trip(seed, 8)
   expect OldPlanner.plan(roads, day).order == nearest_next(roads, day)
 }

@@ -109,9 +109,31 @@ pub fn timed_trip(seed: u64, sight_count: Size) -> (List<Road>, Day) {
   (roads, day)
 }
 
+// The same, with up to three bookings. Most are at a time that would suit the sight by itself.
+pub fn booked_trip(seed: u64, sight_count: Size) -> (List<Road>, Day) {
+  (roads, timed) = timed_trip(seed, sight_count)
+  var day = timed, rng = random.new(seed +% 1)
+  for _ in 0..rng.between(1, 3) {
+    sight = rng.below(sight_count)
+    for _ in 0..10 {
+      time = Minute(day.leave + 5 * rng.between(0, (day.arrive_by - day.leave) / 5))
+      if can_start(day, day.sights[sight], time) or rng.chance(0.02) {
+        day.sights[sight].booked = time
+        break
+      }
+    }
+  }
+
+  (roads, day)
+}
+
 // Has a test run on each kind of day.
 pub fn each_trip(seed: u64, sight_count: Size) -> (List<Road>, Day) {
-  each(random_trip(seed, sight_count), timed_trip(seed, sight_count))
+  each(
+    random_trip(seed, sight_count),
+    timed_trip(seed, sight_count),
+    booked_trip(seed, sight_count),
+  )
 }
 
 // A plain model of the drive times, which shares nothing with the Python.
@@ -202,6 +224,22 @@ pub fn minutes_short(trip: Trip, stops: [Size]) -> Int {
   minutes
 }
 
+// Returns the booked sights that aren't among these stops, by time and then as they're listed.
+pub fn bookings_left(day: Day, stops: [Size]) -> List<Size> {
+  var left = List<(Int, Size)>()
+  for index, sight in day.sights {
+    if sight.booked is some(time) and not stops.has(index) { left.push((time, index)) }
+  }
+
+  left.sorted().map(((_, index)) => index)
+}
+
+// Says whether the stops fit the day when every other booking follows them.
+pub fn fits_with_bookings(trip: Trip, stops: [Size]) -> Bool {
+  all = stops + bookings_left(trip.day, stops)
+  all.all(stop => trip.can_reach(stop)) and fits(trip, all)
+}
+
 // The nearest-next rule as NOTES.md words it, on the plain model's drive times.
 pub fn nearest_next(roads: [Road], day: Day) -> List<Size> {
   trip = Trip.of(roads, day, modeled_drives(roads, day)) else panic("the drive times are right")
@@ -211,10 +249,7 @@ pub fn nearest_next(roads: [Road], day: Day) -> List<Size> {
     here = order.last() else trip.start()
     var nearest: Size? = none
     for sight in 0..day.sights.size {
-      if order.has(sight) or not trip.can_reach(sight) or not fits(trip, order + [sight]) {
-        continue
-      }
-
+      if order.has(sight) or not fits_with_bookings(trip, order + [sight]) { continue }
       if nearest is some(other) and trip.drive(here, other) <= trip.drive(here, sight) { continue }
       nearest = sight
     }

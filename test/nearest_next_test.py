@@ -55,6 +55,21 @@ class Plans(unittest.TestCase):
         self.assertEqual(order_for([Sight("Falls", 30, False)], arrive_by=610), [0])
         self.assertEqual(order_for([Sight("Falls", 30, False)], arrive_by=609), [])
 
+    def test_a_visit_lies_within_one_span(self):
+        self.assertEqual(order_for([Sight("Falls", 30, False, open=[(500, 590)])]), [0])
+        self.assertEqual(order_for([Sight("Falls", 30, False, open=[(500, 589), (590, 619)])]), [])
+        self.assertEqual(order_for([Sight("Falls", 30, False, open=[])]), [])
+
+    def test_the_nearest_sight_is_waited_for(self):
+        sights = [Sight("Beach", 30, True), Sight("Falls", 30, False, starts=[559, 850])]
+        self.assertEqual(order_for(sights), [1])
+
+    def test_a_sight_fits_only_if_every_booking_can_be_kept_after_it(self):
+        booked = [Sight("Town", 30, False, booked=800), Sight("Beach", 30, False, booked=650)]
+        self.assertEqual(order_for(booked + [Sight("Falls", 60, False)]), [2, 1, 0])
+        self.assertEqual(order_for(booked + [Sight("Falls", 61, False)]), [1, 2, 0])
+        self.assertEqual(order_for(booked + [Sight("Falls", 71, False)]), [1, 0, 2])
+
 
 if __name__ == "__main__":
     unittest.main()
