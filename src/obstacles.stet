@@ -1,36 +1,46 @@
 // Says what keeps a sight out of a tour.
-import ./days { Day }
+import ./clock { Minute, minute_count }
+import ./days { Day, Sight }
 import ./roads { Road, open_roads }
 import ./routes { Route, is_linked, linked_to }
+import ./starts { is_last_start, is_possible_start }
 import ./trips { Trip, place_of }
 
 pub type Obstacle =
   | not_in_table                // No road touches its place.
   | not_linked                  // No road would lead there even if all were open.
   | closed(List<Road>)          // Every way there uses one of these roads.
+  | shut                        // Its opening hours or its start times are empty.
+  | no_start                    // No visit fits its times, even in the dark.
+  | no_start_in_daylight        // Each visit that fits its times is partly in the dark.
   | out_of_reach(Overrun)       // It doesn't fit even as the only stop.
   | no_room(at: Size, Overrun)  // It comes closest to fitting as this stop of the tour.
 
 // How far an order of stops is from fitting the day.
 pub data Overrun {
-  // The last outdoor visit, if it ends after sunset.
-  in_the_dark: DarkVisit?,
+  // The visit that overruns most, if any does, and the earliest of those that tie.
+  visit: LateVisit?,
   minutes_late: Int,
 }
 
-pub data DarkVisit { sight: Size, minutes: Int }
+// The minutes are past `last_start` for a sight that has times, and past sunset for any other.
+pub data LateVisit { sight: Size, minutes: Int, last_start: Minute? = none }
 
-fn Overrun.worst(self) -> Int { max(@in_the_dark?.minutes else 0, @minutes_late) }
+fn Overrun.worst(self) -> Int { max(@visit?.minutes else 0, @minutes_late) }
 
 // This is what the obstacle has to mean, if it's given for leaving the sight out of these stops.
 pub spec fn Obstacle.is_true_of(self, trip: Trip, stops: [Size], sight: Size) -> Bool {
   is_reached = trip.minutes(trip.day.sights.size, sight) is not none
+  listed = trip.day.sights.get(sight) else return false
+  could_visit = is_reached and not has_no_start(trip.day, listed)
   match self {
     :not_in_table | :not_linked | :closed(_) =>
       not is_reached and @is_true_of_roads(trip.roads, trip.day, place_of(trip.day, sight))
+    :shut | :no_start | :no_start_in_daylight =>
+      is_reached and has_no_start(trip.day, listed) and @is_true_of_times(listed)
     :out_of_reach(overrun) =>
-      is_reached and trip.minutes_over([sight]) > 0 and overrun.is_true_of(trip, [sight])
-    :no_room(at, overrun) => is_reached
+      could_visit and trip.minutes_over([sight]) > 0 and overrun.is_true_of(trip, [sight])
+    :no_room(at, overrun) => could_visit
       and trip.minutes_over([sight]) == 0
       and at <= stops.size
       and overrun.is_true_of(trip, inserted(stops, sight, at))
@@ -59,20 +69,38 @@ spec fn Obstacle.is_true_of_roads(self, roads: [Road], day: Day, place: Str) -> 
           and road.closed_to.has(day.vehicle)
           and is_linked(open, day.start, road.from) != is_linked(open, day.start, road.to)
       }
-    :out_of_reach(_) | :no_room(_, _) => false
+    else => false
+  }
+}
+
+spec fn has_no_start(day: Day, sight: Sight) -> Bool {
+  sight.has_times() and every start in 0..minute_count { not is_possible_start(day, sight, start) }
+}
+
+spec fn Obstacle.is_true_of_times(self, sight: Sight) -> Bool {
+  is_shut = (sight.open is some(spans) and spans.size == 0)
+    or (sight.starts is some(times) and times.size == 0)
+  fits_in_the_dark = any start in 0..minute_count { sight.is_within_times(start) }
+  match self {
+    :shut => is_shut
+    :no_start => not is_shut and not fits_in_the_dark
+    :no_start_in_daylight => fits_in_the_dark
+    else => false
   }
 }
 
 spec fn Overrun.is_true_of(self, trip: Trip, stops: [Size]) -> Bool {
-  @minutes_late == trip.minutes_late(stops) and is_darkest(@in_the_dark, trip, stops)
+  @minutes_late == trip.minutes_late(stops) and is_worst(@visit, trip, stops)
 }
 
-spec fn is_darkest(visit: DarkVisit?, trip: Trip, stops: [Size]) -> Bool {
-  dark = visit else return trip.minutes_in_the_dark(stops) == 0
-  0 < dark.minutes == trip.minutes_in_the_dark(stops)
-    and trip.is_outdoors(dark.sight)
+spec fn is_worst(visit: LateVisit?, trip: Trip, stops: [Size]) -> Bool {
+  late = visit else return trip.worst_overrun(stops) == 0
+  0 < late.minutes == trip.worst_overrun(stops)
+    and trip.day.sights.get(late.sight) is some(sight)
+    and is_last_start(trip.day, sight, late.last_start)
     and any at, stop in stops {
-      stop == dark.sight and trip.end_of(stops[..at + 1]) == trip.day.sunset + dark.minutes
+      stop == late.sight
+        and trip.worst_overrun(stops[..at]) < late.minutes == trip.last_overrun(stops[..at + 1])
     }
 }
 
@@ -87,10 +115,7 @@ pub fn find(trip: Trip, stops: [Size], sight: Size) -> Obstacle? {
     any at in 0..=stops.size { trip.minutes_over(inserted(stops, sight, at)) == 0 }
   }
 
-  if not trip.can_reach(sight) {
-    return road_obstacle(trip.roads, trip.day, trip.place(sight))
-  }
-
+  if ruling_out(trip, sight) is some(obstacle) { return obstacle }
   alone = overrun(trip, [sight])
   if alone.worst() > 0 { return :out_of_reach(alone) }
 
@@ -106,26 +131,42 @@ pub fn find(trip: Trip, stops: [Size], sight: Size) -> Obstacle? {
   if tries[closest].worst() == 0 { none } else { :no_room(closest, tries[closest]) }
 }
 
+// Returns what would keep the sight out wherever the visitor was, and whenever they set off.
+fn ruling_out(trip: Trip, sight: Size) -> Obstacle? {
+  if not trip.can_reach(sight) {
+    return road_obstacle(trip.roads, trip.day, trip.place(sight))
+  }
+
+  listed = trip.day.sights[sight]
+  if not listed.has_times() or trip.last_start(sight) is not none { return none }
+  if listed.open == some([]) or listed.starts == some([]) { return :shut }
+  for start in 0..minute_count {
+    if listed.times_allow(start) { return :no_start_in_daylight }
+  }
+
+  :no_start
+}
+
 fn overrun(trip: Trip, stops: [Size]) -> Overrun {
   claim result.is_true_of(trip, stops)
 
-  var here = trip.start(), now: Int = trip.day.leave, in_the_dark: DarkVisit? = none
+  var here = trip.start(), now: Int = trip.day.leave, visit: LateVisit? = none
   for at, stop in stops {
     invariant here == trip.last_point(stops[..at]) and now == trip.end_of(stops[..at])
-    invariant is_darkest(in_the_dark, trip, stops[..at])
-    invariant in_the_dark is none or trip.day.sunset + trip.minutes_in_the_dark(stops[..at]) <= now
+    invariant is_worst(visit, trip, stops[..at])
 
-    sight = trip.day.sights[stop]
-    now = trip.visit_start(stop, now + trip.drive(here, stop)) + sight.minutes
-    if sight.outdoor and now > trip.day.sunset {
-      in_the_dark = DarkVisit { sight: stop, minutes: now - trip.day.sunset }
+    start = trip.visit_start(stop, now + trip.drive(here, stop))
+    minutes = trip.overrun_at(stop, start)
+    if minutes > (visit?.minutes else 0) {
+      visit = LateVisit { sight: stop, minutes, last_start: trip.last_start(stop) }
     }
 
+    now = start + trip.day.sights[stop].minutes
     here = stop
   }
 
   arrival = now + trip.drive(here, trip.lodging())
-  Overrun { in_the_dark, minutes_late: max(arrival - trip.day.arrive_by, 0) }
+  Overrun { visit, minutes_late: max(arrival - trip.day.arrive_by, 0) }
 }
 
 // Blames only the roads that lead from where the vehicle can go toward the place, and not a closed

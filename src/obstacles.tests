@@ -1,6 +1,7 @@
-import ./days { Sight }
+import ./days { Sight, Span }
 import ./samples {
-  coast, fits, minutes_short, museum, outdoors, quickest_drive, random_trip, trip_on, winter_day,
+  can_start, coast, fits, is_timed, timed_trip, minutes_short, museum, outdoors, quickest_drive,
+  random_trip, trip_on, winter_day,
 }
 
 // Finds the obstacle to adding the last sight, when the others are visited in the order given.
@@ -10,7 +11,7 @@ fn obstacle_to_last(sights: List<Sight>, roads: List<Road> = coast()) -> Obstacl
 }
 
 fn dark(sight: Size, minutes: Int) -> Overrun {
-  Overrun { in_the_dark: DarkVisit { sight, minutes }, minutes_late: 0 }
+  Overrun { visit: LateVisit { sight, minutes }, minutes_late: 0 }
 }
 
 test "a place may be unknown, or on an island" {
@@ -27,7 +28,7 @@ test "a sight may not fit even by itself" {
   expect obstacle_to_last([outdoors("Falls", 240, 1)]) is none
   expect obstacle_to_last([outdoors("Falls", 241, 1)]) == :out_of_reach(dark(0, 1))
   expect obstacle_to_last([museum("Beach", 441, 1)])
-    == :out_of_reach(Overrun { in_the_dark: none, minutes_late: 1 })
+    == :out_of_reach(Overrun { visit: none, minutes_late: 1 })
 }
 
 test "a sight may push another one into the dark" {
@@ -37,14 +38,42 @@ test "a sight may push another one into the dark" {
 
 test "the closest fit is the one that's reported" {
   sights = [outdoors("Falls", 240, 1), museum("Falls", 170, 1)]
-  expect obstacle_to_last(sights) == :no_room(1, Overrun { in_the_dark: none, minutes_late: 10 })
+  expect obstacle_to_last(sights) == :no_room(1, Overrun { visit: none, minutes_late: 10 })
+}
+
+fn tour(place: Str, minutes: u16, starts: List<Minute>) -> Sight {
+  Sight { ..museum(place, minutes, 1), starts }
+}
+
+test "a sight with no possible start gets the first reason that applies, after the roads'" {
+  night = Sight { ..outdoors("Falls", 60, 1), open: [Span { opens: 841, closes: 1000 }] }
+  expect obstacle_to_last([night]) == :no_start_in_daylight
+  expect obstacle_to_last([Sight { ..night, starts: [941] }]) == :no_start
+  expect obstacle_to_last([each(Sight { ..night, starts: [] }, Sight { ..night, open: [] })])
+    == :shut
+  expect obstacle_to_last([tour("Hut", 10, [])]) == :closed([coast()[3]])
+}
+
+test "a stop that's reached after its last possible start is timed from its arrival" {
+  expect obstacle_to_last([tour("Beach", 441, [500, 580])]) == :out_of_reach(Overrun {
+    visit: LateVisit { sight: 0, minutes: 10, last_start: 580 },
+    minutes_late: 1,
+  })
+}
+
+test "of two stops that overrun by as much, the earlier is named" {
+  sights = [tour("Town", 60, [540]), tour("Town", 60, [600]), tour("Town", 5, [540])]
+  expect obstacle_to_last(sights) == :no_room(0, Overrun {
+    visit: LateVisit { sight: 0, minutes: 5, last_start: 540 },
+    minutes_late: 0,
+  })
 }
 
 // Says whether the stops fit once the day is longer by the overrun, less these minutes.
 fn fits_with(roads: [Road], day: Day, stops: [Size], overrun: Overrun, less: (Int, Int)) -> Bool {
   longer = Day {
     ..day,
-    sunset: day.sunset + (overrun.in_the_dark?.minutes else 0) - less.0,
+    sunset: day.sunset + (overrun.visit?.minutes else 0) - less.0,
     arrive_by: day.arrive_by + overrun.minutes_late - less.1,
   }
 
@@ -53,7 +82,7 @@ fn fits_with(roads: [Road], day: Day, stops: [Size], overrun: Overrun, less: (In
 
 fn expect_exact(roads: [Road], day: Day, stops: [Size], overrun: Overrun) {
   expect fits_with(roads, day, stops, overrun, (0, 0))
-  expect overrun.in_the_dark is none or not fits_with(roads, day, stops, overrun, (1, 0))
+  expect overrun.visit is none or not fits_with(roads, day, stops, overrun, (1, 0))
   expect overrun.minutes_late == 0 or not fits_with(roads, day, stops, overrun, (0, 1))
 }
 
@@ -77,6 +106,7 @@ test "each obstacle is real, to the minute and to the road" (seed: u64) {
           quickest_drive(others + [road], none, day.start, sight.place) is not none
         })
       }
+      some(:shut | :no_start | :no_start_in_daylight) => panic("these sights have no times")
       some(:out_of_reach(overrun)) => {
         expect not orders.any(order => fits(trip, order))
         expect_exact(roads, day, [index], overrun)
@@ -87,5 +117,63 @@ test "each obstacle is real, to the minute and to the road" (seed: u64) {
         expect orders.find_min_by(order => minutes_short(trip, order)) == at
       }
     }
+  }
+}
+
+fn possible_starts(day: Day, sight: Sight) -> List<Minute> {
+  List.filled_by(minute_count, start => Minute(start)).filter(start => can_start(day, sight, start))
+}
+
+// A plain model of an overrun, from the ticket's words.
+fn modeled_overrun(trip: Trip, stops: [Size]) -> Overrun {
+  var here = trip.start(), now: Int = trip.day.leave, visits = List<LateVisit>()
+  for stop in stops {
+    sight = trip.day.sights[stop]
+    now += trip.drive(here, stop)
+    if is_timed(sight) {
+      possible = possible_starts(trip.day, sight)
+      last = possible.last() else panic("each stop has a possible start")
+      visits.push(LateVisit { sight: stop, minutes: now - last, last_start: last })
+      if possible.first_where(start => start >= now) is some(start) { now = start }
+    } else if sight.outdoor {
+      now = max(now, trip.day.sunrise)
+      visits.push(LateVisit { sight: stop, minutes: now + sight.minutes - trip.day.sunset })
+    }
+
+    now += sight.minutes
+    here = stop
+  }
+
+  Overrun {
+    visit: visits.filter(visit => visit.minutes > 0).sorted_by(visit => -visit.minutes).first(),
+    minutes_late: max(now + trip.drive(here, trip.lodging()) - trip.day.arrive_by, 0),
+  }
+}
+
+fn modeled_obstacle(trip: Trip, stops: [Size], index: Size) -> Obstacle? {
+  sight = trip.day.sights[index]
+  if sight.open?.size == 0 or sight.starts?.size == 0 { return :shut }
+  if is_timed(sight) and possible_starts(trip.day, sight).is_empty() {
+    in_the_dark = possible_starts(trip.day, Sight { ..sight, outdoor: false })
+    return if in_the_dark.is_empty() { :no_start } else { :no_start_in_daylight }
+  }
+
+  if not fits(trip, [index]) { return :out_of_reach(modeled_overrun(trip, [index])) }
+  orders = List.filled_by(stops.size + 1, at => stops[..at] + [index] + stops[at..])
+  if orders.any(order => fits(trip, order)) { return none }
+  overruns = orders.map(order => modeled_overrun(trip, order))
+  at = try overruns.find_min_by(each => max(each.visit?.minutes else 0, each.minutes_late))
+  :no_room(at, overruns[at])
+}
+
+test "on a day with times, each obstacle is the plain model's" (seed: u64) {
+  (roads, day) = timed_trip(seed, 8)
+  trip = trip_on(roads, day)
+  if not trip.can_reach(trip.lodging()) { return }
+  var stops = List<Size>()
+  for sight in samples.shuffled_sights(trip, seed) {
+    expect find(trip, stops, sight) == modeled_obstacle(trip, stops, sight)
+    orders = List.filled_by(stops.size + 1, at => stops[..at] + [sight] + stops[at..])
+    stops = orders.first_where(order => fits(trip, order)) else continue
   }
 }

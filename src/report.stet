@@ -26,7 +26,7 @@ fn timetable(itinerary: Itinerary) -> Text {
   var now = day.leave
   for step in itinerary.steps {
     if step.start > now {
-      output.add("{show(now)}-{show(step.start)}  Wait for daylight\n")
+      output.add("{show(now)}-{show(step.start)}  {wait_before(day, step)}\n")
     }
 
     output.add("{show(step.start)}-{show(step.end)}  {instruction(itinerary, step)}\n")
@@ -34,6 +34,14 @@ fn timetable(itinerary: Itinerary) -> Text {
   }
 
   output + "{show(now)}        At the lodging in {day.lodging}, due by {show(day.arrive_by)}\n"
+}
+
+fn wait_before(day: Day, step: Step) -> Text {
+  :visit(index) = step.action else panic("each drive begins as soon as it can")
+  sight = day.sights[index]
+  if sight.outdoor and step.start == day.sunrise { return "Wait for daylight" }
+  event = if sight.starts is none and sight.booked is none { "opens" } else { "starts" }
+  "Wait until {sight.name} {event}"
 }
 
 fn instruction(itinerary: Itinerary, step: Step) -> Text {
@@ -68,6 +76,10 @@ fn reason(itinerary: Itinerary, sight: Size, obstacle: Obstacle) -> Text {
     :not_linked => "no road in the table leads there from {day.start}"
     :closed(roads) => "every way there is closed to a {day.vehicle}: "
       + roads.map(road => "road {road.name} between {road.from} and {road.to}").join(", ")
+    :shut => "it's shut today"
+    :no_start => "no visit of {day.sights[sight].minutes} min fits its times"
+    :no_start_in_daylight =>
+      "no visit of {day.sights[sight].minutes} min fits its times in daylight"
     :out_of_reach(overrun) => "even as the only stop, {consequence(day, sight, overrun)}"
     :no_room(at, overrun) => {
       position = if at == 0 {
@@ -84,9 +96,13 @@ fn reason(itinerary: Itinerary, sight: Size, obstacle: Obstacle) -> Text {
 
 fn consequence(day: Day, added: Size, overrun: Overrun) -> Text {
   var effects = List<Text>()
-  if overrun.in_the_dark is some(dark) {
-    visit = if dark.sight == added { "it" } else { day.sights[dark.sight].name }
-    effects.push("{visit} would end {dark.minutes} min after sunset")
+  if overrun.visit is some(late) {
+    visit = if late.sight == added { "it" } else { day.sights[late.sight].name }
+    effects.push(match late.last_start {
+      some(last) =>
+        "you would reach {visit} {late.minutes} min after its last possible start ({show(last)})"
+      none => "{visit} would end {late.minutes} min after sunset"
+    })
   }
 
   if overrun.minutes_late > 0 {

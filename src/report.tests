@@ -1,3 +1,4 @@
+import ./days { Sight, Span }
 import ./roads { Road }
 import ./samples { coast, museum, outdoors, winter_day }
 
@@ -43,4 +44,22 @@ test "an obstacle says that it keeps the other stops in order" {
   expect text(made).cut_text("Left out:\n").1
     == "- Falls museum (rated 1): with the other stops in the same order, at best, as the first "
       + "stop, Town would end 80 min after sunset, and you would reach the lodging 20 min late.\n"
+}
+
+test "a wait is for daylight if it ends at sunrise outdoors, and else for the sight" {
+  falls = outdoors("Falls", 60, 1)
+  (sight, line) = each(
+    (Sight { ..falls, starts: [660] }, "09:20-11:00  Wait for daylight"),
+    (Sight { ..falls, starts: [660], outdoor: false }, "09:20-11:00  Wait until Falls starts"),
+    (Sight { ..falls, open: [Span { opens: 600, closes: 800 }] }, "09:20-11:00  Wait for daylight"),
+    (
+      Sight { ..falls, open: [Span { opens: 661, closes: 800 }] },
+      "09:20-11:01  Wait until Falls opens",
+    ),
+    (
+      Sight { ..falls, open: [Span { opens: 661, closes: 800 }], starts: [661] },
+      "09:20-11:01  Wait until Falls starts",
+    ),
+  )
+  expect text(planner.plan(coast(), winter_day([sight]))).lines()[3] == line
 }

@@ -8,6 +8,15 @@ pub spec fn is_possible_start(day: Day, sight: Sight, start: Int) -> Bool {
     and (not sight.outdoor or (day.sunrise <= start and start + sight.minutes <= day.sunset))
 }
 
+// It's none just if the sight has no times, or no possible start.
+pub spec fn is_last_start(day: Day, sight: Sight, last: Minute?) -> Bool {
+  if not sight.has_times() { return last is none }
+  (if last is some(start) { is_possible_start(day, sight, start) })
+    and every other in 0..minute_count {
+      if is_possible_start(day, sight, other) { last is some(start) and other <= start }
+    }
+}
+
 // Each minute of arrival has the first possible start from then on, and the list ends with the
 // last.
 pub spec fn are_first_starts(day: Day, sight: Sight, firsts: [Minute]) -> Bool {

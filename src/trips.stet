@@ -4,7 +4,7 @@ import ./clock { Minute }
 import ./days { Day }
 import ./roads { Road, open_roads }
 import ./routes { Network, is_quickest }
-import ./starts { are_first_starts }
+import ./starts { are_first_starts, is_last_start }
 
 pub type Trip {
   pub readonly roads: List<Road>,
@@ -95,7 +95,11 @@ pub fn Trip.visit_start(self, sight: Size, arrival: Int) -> Int {
 }
 
 // Returns none if the sight has no times, or no possible start.
-pub fn Trip.last_start(self, sight: Size) -> Minute? { (try @first_starts[sight]).last() }
+pub fn Trip.last_start(self, sight: Size) -> Minute? {
+  claim is_last_start(@day, @day.sights[sight], result)
+
+  (try @first_starts[sight]).last()
+}
 
 // Returns the minutes by which a visit that begins then is after the sight's last possible start,
 // or runs past sunset if it has no times. It's 0 or less just if the visit is in time.
@@ -120,27 +124,41 @@ pub spec fn Trip.last_point(self, stops: [Size]) -> Int {
   if stops.last() is some(last) { Int(last) } else { @day.sights.size }
 }
 
+pub spec fn Trip.first_starts_of(self, stop: Int) -> [Minute]? {
+  if @first_starts.get(stop) is some(some(firsts)) { firsts[..] } else { none }
+}
+
 // When the last of these visits ends.
 pub spec fn Trip.end_of(self, stops: [Size]) -> Int {
   stop = stops.last() else return @day.leave
   earlier = stops[..stops.size - 1]
   arrival = @end_of(earlier) + (@minutes(@last_point(earlier), stop) else 0)
   sight = @day.sights.get(stop) else return arrival
+  if @first_starts_of(stop) is some(firsts) {
+    return (if firsts.get(arrival) is some(start) { Int(start) } else { arrival }) + sight.minutes
+  }
+
   (if sight.outdoor and arrival < @day.sunrise { Int(@day.sunrise) } else { arrival })
     + sight.minutes
 }
 
-pub spec fn Trip.is_outdoors(self, stop: Int) -> Bool {
-  @day.sights.get(stop) is some(sight) and sight.outdoor
+// How far the last of these visits is past its last possible start, or else past sunset.
+pub spec fn Trip.last_overrun(self, stops: [Size]) -> Int {
+  stop = stops.last() else return 0
+  sight = @day.sights.get(stop) else return 0
+  if @first_starts_of(stop) is some(firsts) {
+    return @end_of(stops) - sight.minutes - (firsts.size - 1)
+  }
+
+  if sight.outdoor { @end_of(stops) - @day.sunset } else { 0 }
 }
 
-// The most that any outdoor visit runs past sunset.
-pub spec fn Trip.minutes_in_the_dark(self, stops: [Size]) -> Int {
+// The most that any of these visits overruns.
+pub spec fn Trip.worst_overrun(self, stops: [Size]) -> Int {
   claim result >= 0
 
-  stop = stops.last() else return 0
-  earlier = @minutes_in_the_dark(stops[..stops.size - 1])
-  if @is_outdoors(stop) { max(earlier, @end_of(stops) - @day.sunset) } else { earlier }
+  if stops.size == 0 { return 0 }
+  max(@worst_overrun(stops[..stops.size - 1]), @last_overrun(stops))
 }
 
 pub spec fn Trip.minutes_late(self, stops: [Size]) -> Int {
@@ -150,5 +168,5 @@ pub spec fn Trip.minutes_late(self, stops: [Size]) -> Int {
 
 // It's 0 just if the stops fit the day.
 pub spec fn Trip.minutes_over(self, stops: [Size]) -> Int {
-  max(@minutes_in_the_dark(stops), @minutes_late(stops))
+  max(@worst_overrun(stops), @minutes_late(stops))
 }

@@ -40,7 +40,7 @@ proof fn visits_end_no_sooner(trip: Trip, steps: [Step], count: Int) {
   claim 0 <= trip.last_point(stops) <= trip.day.sights.size
   claim place_after(trip.day, steps, done) == place_of(trip.day, trip.last_point(stops))
   claim trip.end_of(stops) <= time_after(trip.day, steps, done)
-  claim trip.minutes_in_the_dark(stops) == 0
+  claim trip.worst_overrun(stops) == 0
 
   decreases count
 
