@@ -1,6 +1,6 @@
 // One visitor's day: where it starts and ends, when it's light, and what they'd like to see.
-import json { Json }
-import ./clock { Minute, Time }
+import json { Json, RawJson }
+import ./clock { Minute, Time, show }
 import ./names { Name }
 import ./roads { Vehicle }
 
@@ -8,6 +8,15 @@ pub type Rating = u16 where it >= 1
 pub type VisitMinutes = u16 where it >= 1
 
 pub data Span { opens: Minute, closes: Minute }
+
+pub Span is Shown, FromText {
+  fn text(self) -> Text { "{show(@opens)}-{show(@closes)}" }
+
+  fn read(text: Str) -> Span? {
+    (opens, some(closes)) = text.cut('-') else return none
+    Span { opens: (try Time.read(opens)).minute, closes: (try Time.read(closes)).minute }
+  }
+}
 
 // The last three fields are the sight's times. An empty list allows no visit, and none allows any.
 pub data Sight {
@@ -62,7 +71,21 @@ pub spec fn Day.total_rating(self, stops: [Size]) -> Int {
 }
 
 // `outdoor` has no default, since a wrong guess would send someone out in the dark.
-data SightForm { name: Name, place: Name?, minutes: VisitMinutes, rating: Rating, outdoor: Bool }
+data SightForm {
+  name: Name,
+  place: Name?,
+  minutes: VisitMinutes,
+  rating: Rating,
+  outdoor: Bool,
+  // These are read once the name is known, so that any mistake in them can name the sight.
+  open: RawJson?,
+  starts: RawJson?,
+}
+
+pub table TimesField | form: Str {
+  open               | `a list of spans from 00:00 to 47:59, such as ["10:00-12:00", "13:00-17:00"]`
+  starts             | `a list of times from 00:00 to 47:59, such as ["10:00", "14:00"]`
+}
 
 data DayForm {
   vehicle: Vehicle,
@@ -77,7 +100,12 @@ data DayForm {
 
 DayForm is Json
 
-pub type BadDay = arrives_before_leaving | sets_before_rising | listed_twice(Text)
+pub type BadDay =
+  | arrives_before_leaving
+  | sets_before_rising
+  | listed_twice(Text)
+  | bad_times(sight: Text, TimesField)
+  | times_out_of_order(sight: Text, TimesField)
 
 pub BadDay is Shown {
   fn text(self) -> Text {
@@ -85,7 +113,40 @@ pub BadDay is Shown {
       :arrives_before_leaving => "arrive_by is before leave (for 00:30 that night, write 24:30)"
       :sets_before_rising => "sunset is before sunrise (for 00:30 that night, write 24:30)"
       :listed_twice(name) => "{name} is listed twice, and a sight's rating counts only once"
+      :bad_times(sight, field) => "{sight}: \"{field.name}\" must be {field.form}"
+      :times_out_of_order(sight, field) =>
+        "{sight}: each time in \"{field.name}\" must be later than the one before it"
     }
+  }
+}
+
+fn SightForm.decoded<T: Json + Owned>(self, field: TimesField, written: RawJson?) -> T? {
+  (try written).decode<T?>() catch _ { fail BadDay.bad_times(@name.spelling, field) }
+}
+
+fn SightForm.check_order(self, field: TimesField, times: [Minute]) {
+  for at in 1..times.size {
+    if times[at] <= times[at - 1] { fail BadDay.times_out_of_order(@name.spelling, field) }
+  }
+}
+
+fn SightForm.sight(self) -> Sight {
+  open = @decoded<List<Span>>(:open, @open)
+  if open is some(spans) {
+    @check_order(:open, spans.flat_map(span => [span.opens, span.closes]))
+  }
+
+  starts = @decoded<List<Time>>(:starts, @starts).map(times => times.map(time => time.minute))
+  if starts is some(times) { @check_order(:starts, times) }
+
+  Sight {
+    name: @name.spelling,
+    place: (@place else @name).spelling,
+    minutes: @minutes,
+    rating: @rating,
+    outdoor: @outdoor,
+    open,
+    starts,
   }
 }
 
@@ -107,12 +168,6 @@ pub fn parse(source: [u8]) -> Day {
     arrive_by: form.arrive_by.minute,
     sunrise: form.sunrise.minute,
     sunset: form.sunset.minute,
-    sights: form.sights.map(sight => Sight {
-      name: sight.name.spelling,
-      place: (sight.place else sight.name).spelling,
-      minutes: sight.minutes,
-      rating: sight.rating,
-      outdoor: sight.outdoor,
-    }),
+    sights: form.sights.map(sight => sight.sight()),
   }
 }

@@ -52,3 +52,43 @@ test "a field that's missing, misspelled or out of range is refused" {
   )
   expect parse(example.replace(good, bad)) fails json.Error { .. }
 }
+
+fn museum_with(fields: Str) -> Sight {
+  parse(example.replace(`"outdoor": false`, `"outdoor": false, ` + fields)).sights[1]
+}
+
+test "a sight's times are read, and an empty list isn't the same as none" {
+  expect museum_with(`"open": ["9:30-12:00", "12:01-24:04"]`).open
+    == [Span { opens: 570, closes: 720 }, Span { opens: 721, closes: 1444 }]
+  expect museum_with(`"starts": ["00:00", "47:59"]`).starts == [0, 2879]
+  expect museum_with(`"open": []`).open?.size == 0 and museum_with(`"starts": []`).starts?.size == 0
+  expect not museum_with(`"open": null, "starts": null`).has_times()
+}
+
+test "each time in a list is later than the one before it, counting both ends of a span" {
+  spans = each(
+    `["10:00-10:00"]`,
+    `["22:00-02:00"]`,
+    `["09:00-12:00", "12:00-17:00"]`,
+    `["13:00-17:00", "09:00-12:00"]`,
+  )
+  expect museum_with(`"open": ` + spans) fails BadDay.times_out_of_order("Museum", :open)
+  times = each(`["10:00", "10:00"]`, `["09:00", "14:00", "10:00"]`)
+  expect museum_with(`"starts": ` + times) fails BadDay.times_out_of_order("Museum", :starts)
+}
+
+test "times that can't be read name their sight" {
+  (field, written) = each<(TimesField, Str)>(
+    (:open, `"10:00-12:00"`),
+    (:open, `["10:00"]`),
+    (:open, `["10-12"]`),
+    (:open, `["10:00 - 12:00"]`),
+    (:open, `["10:00-12:00-14:00"]`),
+    (:open, `["10:00-48:00"]`),
+    (:open, `[null]`),
+    (:starts, `"10:00"`),
+    (:starts, `["10:00-12:00"]`),
+    (:starts, `[600]`),
+  )
+  expect museum_with("\"{field.name}\": {written}") fails BadDay.bad_times("Museum", field)
+}
