@@ -34,6 +34,8 @@ pub fn Sight.has_times(self) -> Bool {
   @open is not none or @starts is not none or @booked is not none
 }
 
+pub fn Sight.is_booked(self) -> Bool { @booked is not none }
+
 // What it means for a visit that begins then to keep to the sight's times.
 pub spec fn Sight.is_within_times(self, start: Int) -> Bool {
   (if @open is some(spans) {

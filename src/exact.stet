@@ -16,21 +16,32 @@ type Orders {
   ends: List<u16>,
 }
 
-// Returns none if no tour has more enjoyment than this, or if there are too many sights to tell.
+// Returns none if no tour with every booking has more enjoyment than this, or if there are too many
+// sights to tell.
 pub fn best_above(trip: Trip, enjoyment: Int) -> Tour? {
   claim if result is some(tour) { tour.is_rated_for(trip) and tour.enjoyment > enjoyment }
 
   var sights = List<Size>()
   for sight in 0..trip.day.sights.size {
-    if trip.can_reach(sight) and Tour.of(trip, [sight]) is not none { sights.push(sight) }
+    if trip.can_reach(sight) and Tour.of(trip, [sight]) is not none {
+      sights.push(sight)
+    } else if trip.day.sights[sight].is_booked() {
+      return none
+    }
   }
 
   ratings = sights.map(sight => Int(trip.day.sights[sight].rating))
   if sights.size > most_sights or ratings.sum() <= enjoyment { return none }
 
+  var booked = 0
+  for member, sight in sights {
+    if trip.day.sights[sight].is_booked() { booked |= 1 << member }
+  }
+
   orders = Orders.of(trip, sights)
   var best: (Int, Int)? = none, highest = enjoyment
   for set in 1..1 << sights.size {
+    if (set & booked) != booked { continue }
     last = orders.ends_for(set).find_where(end => end != no_order) else continue
     var total = 0
     for member, rating in ratings {

@@ -6,7 +6,7 @@ test "it does as well as trying every order" (seed: u64) {
   if not trip.can_reach(trip.lodging()) { return }
   (most, _) = best_possible(trip, [], shuffled_sights(trip, seed))
   expect best_above(trip, most) is none
-  expect (best_above(trip, 0)?.enjoyment else 0) == most
+  expect (best_above(trip, 0)?.enjoyment else 0) == max(most, 0)
 }
 
 test "it takes up to 20 sights, not counting those that can't be visited at all" {

@@ -24,6 +24,7 @@ pub spec fn is_sound(roads: [Road], day: Day, steps: [Step]) -> Bool {
   (every step in steps { is_allowed(roads, day, step) })
     and joins_up(day, steps)
     and visits_each_once(steps)
+    and keeps_bookings(day, steps)
 }
 
 spec fn is_allowed(roads: [Road], day: Day, step: Step) -> Bool {
@@ -65,6 +66,16 @@ spec fn visits_each_once(steps: [Step]) -> Bool {
   }
 }
 
+spec fn keeps_bookings(day: Day, steps: [Step]) -> Bool {
+  every index, sight in day.sights {
+    if sight.booked is some(time) {
+      any step in steps {
+        step.action is :visit(visited) and visited == index and step.start == time
+      }
+    }
+  }
+}
+
 fn step_passes(roads: [Road], day: Day, step: Step) -> Bool {
   claim result == is_allowed(roads, day, step)
 
@@ -93,6 +104,10 @@ fn passes(roads: [Road], day: Day, steps: [Step]) -> Bool {
     if step.action is :visit(_) and steps[..at].any(earlier => earlier.action == step.action) {
       return false
     }
+  }
+
+  for index, sight in day.sights {
+    if sight.is_booked() and not steps.any(step => step.action == :visit(index)) { return false }
   }
 
   (here, now) = position_after(day, steps, steps.size)

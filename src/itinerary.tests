@@ -62,6 +62,12 @@ test "an empty list of times allows no visit" {
   expect not accepts_visit(sight, 700)
 }
 
+test "a booked sight can't be left out" {
+  expect is_accepted(outing([]), winter_day([Sight { ..falls_hall(), starts: [700] }]))
+  day = winter_day([Sight { ..falls_hall(), booked: 700 }])
+  expect not is_accepted(each(outing([]), List<Step>()), day)
+}
+
 test "the day starts no earlier than asked, and ends at the lodging on time" {
   expect is_accepted(each(outing([]), List<Step>()))
   expect not is_accepted(outing([]), Day { ..falls_day(), leave: 541 })

@@ -39,6 +39,14 @@ test "Python can't add a stop that is repeated, cut off or unknown" {
   expect plan(coast(), beach_day()) fails FailedCheck {}
 }
 
+test "Python can't skip a booking, or add a stop that makes the visitor late for it" {
+  day = winter_day([Sight { ..outdoors("Beach", 60, 5), booked: 700 }, outdoors("Falls", 11, 1)])
+  honest = OldPlanner.plan(coast(), day)
+  expect honest.order == [0, 1]
+  OldPlanner.plan.answer_next(Answer { ..honest, order: each<List<Size>>([], [1], [1, 0]) })
+  expect plan(coast(), day) fails FailedCheck {}
+}
+
 test "Python can't take a closed road, even with drive times to match" {
   OldPlanner.plan.answer_next(Answer {
     ..OldPlanner.plan(coast(), Day { ..beach_day(), vehicle: :bus }),

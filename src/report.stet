@@ -50,7 +50,8 @@ fn instruction(itinerary: Itinerary, step: Step) -> Text {
     :visit(index) => {
       sight = itinerary.day.sights[index]
       setting = if sight.outdoor { "outdoors" } else { "indoors" }
-      "Visit {sight.name} ({setting}, rated {sight.rating})"
+      mark = if sight.is_booked() { ", booked" } else { "" }
+      "Visit {sight.name} ({setting}, rated {sight.rating}{mark})"
     }
   }
 }

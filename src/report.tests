@@ -63,3 +63,11 @@ test "a wait is for daylight if it ends at sunrise outdoors, and else for the si
   )
   expect text(planner.plan(coast(), winter_day([sight]))).lines()[3] == line
 }
+
+test "a booked visit is marked, and waited for" {
+  sight = Sight { ..museum("Town", 60, 6), booked: 600 }
+  expect text(planner.plan(coast(), winter_day([sight]))).lines()[2..4] == [
+    "09:00-10:00  Wait until Town museum starts",
+    "10:00-11:00  Visit Town museum (indoors, rated 6, booked)",
+  ]
+}

@@ -258,12 +258,14 @@ pub fn nearest_next(roads: [Road], day: Day) -> List<Size> {
   }
 }
 
-// Tries every order that begins with these stops, and returns the best (enjoyment, -driving).
+// Tries every order that begins with these stops, and returns the best (enjoyment, -driving) of
+// those that have every booking. If none has, the enjoyment is -1.
 pub fn best_possible(trip: Trip, stops: [Size], sights: [Size]) -> (Int, Int) {
   points = [trip.start()] + stops + [trip.lodging()]
   var driving = 0
   for at in 1..points.size { driving += trip.drive(points[at - 1], points[at]) }
   var best = (stops.sum(stop => Int(trip.day.sights[stop].rating)), -driving)
+  if not bookings_left(trip.day, stops).is_empty() { best = (-1, 0) }
   for sight in sights {
     if stops.has(sight) or not fits(trip, stops + [sight]) { continue }
     found = best_possible(trip, stops + [sight], sights)

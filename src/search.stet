@@ -1,6 +1,6 @@
 // Improves a tour by the visitor's ratings. Each round drops a few stops, reorders the rest to save
 // driving, and inserts sights until no more fit. The rounds can miss the best tour there is, so
-// exact.stet has the last word where it can.
+// exact.stet has the last word where it can. The first tour has to have every booking.
 import random
 import ./exact
 import ./tours { Tour }
@@ -45,21 +45,23 @@ fn is_better(tour: Tour, other: Tour) -> Bool {
     or (tour.enjoyment == other.enjoyment and tour.driving < other.driving)
 }
 
-// Drops either a run of stops, which frees a part of the day, or scattered ones.
+// Drops either a run of stops, which frees a part of the day, or scattered ones. Bookings stay.
 fn with_stops_dropped(trip: Trip, tour: Tour, edit rng: random.Rng) -> Tour {
   proved require tour.is_rated_for(trip)
   claim result.is_rated_for(trip)
 
-  if tour.stops.is_empty() { return tour }
-  var stops = tour.stops
-  count = rng.between(1, min(stops.size, most_dropped_at_once))
+  var unbooked = tour.stops.filter(stop => not trip.day.sights[stop].is_booked())
+  if unbooked.is_empty() { return tour }
+  count = rng.between(1, min(unbooked.size, most_dropped_at_once))
+  var dropped = List<Size>()
   if rng.chance(0.5) {
-    from = rng.between(0, stops.size - count)
-    stops.remove_range(from, from + count)
+    from = rng.between(0, unbooked.size - count)
+    dropped.extend(unbooked[from..from + count])
   } else {
-    for _ in 0..count { _ = stops.remove(rng.below(stops.size)) }
+    for _ in 0..count { dropped.push(unbooked.remove(rng.below(unbooked.size))) }
   }
 
+  stops = tour.stops.filter(stop => not dropped.has(stop))
   Tour.of(trip, stops) else panic("each drive is the quickest, so skipping a stop loses no time")
 }
 

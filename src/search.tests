@@ -27,6 +27,19 @@ test "the same sights are put in the order with the least driving" {
   expect improved(Day { ..winter_day(sights), lodging: "Beach" }, [0, 1, 2]) == [1, 2, 0]
 }
 
+test "a booking stays, whatever it costs" {
+  sights = [Sight { ..museum("Town", 120, 1), booked: 720 }, outdoors("Falls", 200, 10)]
+  expect improved(winter_day(sights), [0]) == [0]
+}
+
+test "no round drops a booking" (seed: u64) {
+  (roads, day) = samples.booked_trip(seed, 8)
+  trip = trip_on(roads, day)
+  if not trip.can_reach(trip.lodging()) or not samples.fits_with_bookings(trip, []) { return }
+  first = Tour.of(trip, samples.bookings_left(day, [])) else panic("the bookings fit")
+  expect samples.bookings_left(day, improve(trip, first).stops) == []
+}
+
 // The seeds are fixed because the search doesn't promise the best tour on every day.
 test "on 300 sample days, the search does as well as trying every order" {
   set_time_limit(120s)
