@@ -35,6 +35,7 @@ fn explain(reason: NoPlan, day: Day) -> Text {
     :cut_off => "no road that's open to a {day.vehicle} leads from {day.start} to {day.lodging}"
     :too_far(arrival) => "even with no stops, you would reach {day.lodging} "
       + "{arrival - day.arrive_by} min after {clock.show(day.arrive_by)}"
+    :booking(missed) => report.missed_booking(day, missed)
   }
 }
 

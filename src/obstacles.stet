@@ -15,6 +15,7 @@ pub type Obstacle =
   | no_start_in_daylight        // Each visit that fits its times is partly in the dark.
   | out_of_reach(Overrun)       // It doesn't fit even as the only stop.
   | no_room(at: Size, Overrun)  // It comes closest to fitting as this stop of the tour.
+  | after_bookings(Overrun)     // It's booked, and doesn't fit after the earlier bookings.
 
 // How far an order of stops is from fitting the day.
 pub data Overrun {
@@ -30,17 +31,13 @@ fn Overrun.worst(self) -> Int { max(@visit?.minutes else 0, @minutes_late) }
 
 // This is what the obstacle has to mean, if it's given for leaving the sight out of these stops.
 pub spec fn Obstacle.is_true_of(self, trip: Trip, stops: [Size], sight: Size) -> Bool {
-  is_reached = trip.minutes(trip.day.sights.size, sight) is not none
-  listed = trip.day.sights.get(sight) else return false
-  could_visit = is_reached and not has_no_start(trip.day, listed)
   match self {
-    :not_in_table | :not_linked | :closed(_) =>
-      not is_reached and @is_true_of_roads(trip.roads, trip.day, place_of(trip.day, sight))
-    :shut | :no_start | :no_start_in_daylight =>
-      is_reached and has_no_start(trip.day, listed) and @is_true_of_times(listed)
-    :out_of_reach(overrun) =>
-      could_visit and trip.minutes_over([sight]) > 0 and overrun.is_true_of(trip, [sight])
-    :no_room(at, overrun) => could_visit
+    :not_in_table | :not_linked | :closed(_) | :shut | :no_start | :no_start_in_daylight =>
+      @rules_out(trip, sight)
+    :out_of_reach(overrun) => could_visit(trip, sight)
+      and trip.minutes_over([sight]) > 0
+      and overrun.is_true_of(trip, [sight])
+    :no_room(at, overrun) => could_visit(trip, sight)
       and trip.minutes_over([sight]) == 0
       and at <= stops.size
       and overrun.is_true_of(trip, inserted(stops, sight, at))
@@ -49,7 +46,34 @@ pub spec fn Obstacle.is_true_of(self, trip: Trip, stops: [Size], sight: Size) ->
           < trip.minutes_over(inserted(stops, sight, at))
           <= trip.minutes_over(inserted(stops, sight, other))
       }
+    :after_bookings(_) => false
   }
+}
+
+// This is what it has to mean, if it's given for a booking that can't follow these stops.
+pub spec fn Obstacle.keeps_from_following(self, trip: Trip, stops: [Size], sight: Size) -> Bool {
+  match self {
+    :after_bookings(overrun) => could_visit(trip, sight)
+      and trip.minutes_over(stops + [sight]) > 0
+      and overrun.is_true_of(trip, stops + [sight])
+    else => @rules_out(trip, sight)
+  }
+}
+
+// Neither the roads nor its own times rule the sight out.
+spec fn could_visit(trip: Trip, sight: Size) -> Bool {
+  trip.minutes(trip.day.sights.size, sight) is not none
+    and trip.day.sights.get(sight) is some(listed)
+    and not has_no_start(trip.day, listed)
+}
+
+spec fn Obstacle.rules_out(self, trip: Trip, sight: Size) -> Bool {
+  listed = trip.day.sights.get(sight) else return false
+  if trip.minutes(trip.day.sights.size, sight) is none {
+    return @is_true_of_roads(trip.roads, trip.day, place_of(trip.day, sight))
+  }
+
+  has_no_start(trip.day, listed) and @is_true_of_times(listed)
 }
 
 spec fn Obstacle.is_true_of_roads(self, roads: [Road], day: Day, place: Str) -> Bool {
@@ -131,8 +155,28 @@ pub fn find(trip: Trip, stops: [Size], sight: Size) -> Obstacle? {
   if tries[closest].worst() == 0 { none } else { :no_room(closest, tries[closest]) }
 }
 
+// Returns none if a booked sight can follow the earlier ones, and the lodging be reached after it.
+pub fn find_as_last(trip: Trip, stops: [Size], sight: Size) -> Obstacle? {
+  claim if result is some(obstacle) {
+    obstacle.keeps_from_following(trip, stops, sight)
+  } else {
+    could_visit(trip, sight) and trip.minutes_over(stops + [sight]) == 0
+  }
+
+  if ruling_out(trip, sight) is some(obstacle) { return obstacle }
+  found = overrun(trip, stops + [sight])
+  if found.worst() == 0 { none } else { :after_bookings(found) }
+}
+
 // Returns what would keep the sight out wherever the visitor was, and whenever they set off.
 fn ruling_out(trip: Trip, sight: Size) -> Obstacle? {
+  require sight < trip.day.sights.size
+  claim if result is some(obstacle) {
+    obstacle.rules_out(trip, sight)
+  } else {
+    could_visit(trip, sight)
+  }
+
   if not trip.can_reach(sight) {
     return road_obstacle(trip.roads, trip.day, trip.place(sight))
   }

@@ -106,7 +106,8 @@ test "each obstacle is real, to the minute and to the road" (seed: u64) {
           quickest_drive(others + [road], none, day.start, sight.place) is not none
         })
       }
-      some(:shut | :no_start | :no_start_in_daylight) => panic("these sights have no times")
+      some(:shut | :no_start | :no_start_in_daylight | :after_bookings(_)) =>
+        panic("these sights have no times")
       some(:out_of_reach(overrun)) => {
         expect not orders.any(order => fits(trip, order))
         expect_exact(roads, day, [index], overrun)

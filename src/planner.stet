@@ -1,6 +1,7 @@
 // Plans a day: asks the old planner, improves on its stops, and checks both itineraries.
 part proofs/planner
 
+import ./bookings { Missed }
 import ./clock { Minute }
 import ./days { Day }
 import ./itinerary { Itinerary, Step, is_sound, place_after, stops_in, time_after }
@@ -32,8 +33,8 @@ spec fn Omission.is_true_of(self, trip: Trip, stops: [Size]) -> Bool {
   @sight < trip.day.sights.size and @obstacle.is_true_of(trip, stops, @sight)
 }
 
-// Even with no stops, the day can't end at the lodging on time.
-pub type NoPlan = cut_off | too_far(arrival: Int)
+// Even with no stops, the day can't end at the lodging on time, or else a booking can't be kept.
+pub type NoPlan = cut_off | too_far(arrival: Int) | booking(Missed)
 
 // The Python's drive times, routes or stops don't agree with the road table and the day.
 pub data FailedCheck {}
@@ -67,6 +68,16 @@ pub fn plan(roads: [Road], day: Day) -> Plan {
     }
   }
 
+  claim if fails NoPlan.booking(missed) {
+    any timed: Trip {
+      timed.roads == roads
+        and timed.day == day
+        and timed.minutes(day.sights.size, day.sights.size + 1) is not none
+        and timed.minutes_over([]) == 0
+        and missed.is_true_of(timed)
+    }
+  }
+
   // Nobody is turned away who could have had a day, by any steps at all.
   claim if fails NoPlan(_) {
     every steps: List<Step> { not is_sound(roads, day, steps) }
@@ -84,6 +95,7 @@ pub fn plan(roads: [Road], day: Day) -> Plan {
   if not trip.can_reach(trip.lodging()) { fail NoPlan.cut_off }
   arrival = day.leave + trip.drive(trip.start(), trip.lodging())
   if arrival > day.arrive_by { fail NoPlan.too_far(arrival) }
+  if bookings.first_missed(trip) is some(missed) { fail NoPlan.booking(missed) }
 
   nearest_next = itinerary_for(trip, answer.order)
   first = Tour.of(trip, answer.order) else panic("the stops of a checked itinerary fit the day")

@@ -145,6 +145,29 @@ test "there's a plan whenever the lodging can be reached on time" (seed: u64) {
   }
 }
 
+test "there's a plan just if some order keeps every booking, and it's the best of those" (
+  seed: u64,
+) {
+  (roads, day) = samples.each_trip(seed, 7)
+  trip = samples.trip_on(roads, day)
+  if not trip.can_reach(trip.lodging()) or not samples.fits(trip, []) { return }
+  (most, _) = samples.best_possible(trip, [], samples.shuffled_sights(trip, seed))
+  if most < 0 {
+    expect plan(roads, day) fails NoPlan.booking(_)
+    return
+  }
+
+  made = plan(roads, day)
+  expect made.chosen.enjoyment() == most
+  expect made.nearest_next.stops() == samples.nearest_next(roads, day)
+}
+
+test "the lodging's reasons for no plan come before a booking's" {
+  day = winter_day([Sight { ..outdoors("Hut", 10, 1), booked: 700 }])
+  expect plan(coast(), Day { ..day, lodging: "Hut" }) fails NoPlan.cut_off
+  expect plan(coast(), Day { ..day, lodging: "Beach", arrive_by: 589 }) fails NoPlan.too_far(590)
+}
+
 test "a sight isn't left out when another order has room for it" {
   stretches = [
     (1, 0, 8),

@@ -1,4 +1,5 @@
 // Words a plan for the visitor.
+import ./bookings { Missed }
 import ./clock { show }
 import ./days { Day }
 import ./itinerary { Itinerary, Step }
@@ -60,18 +61,25 @@ fn instruction(itinerary: Itinerary, step: Step) -> Text {
 fn omissions(plan: Plan) -> Text {
   if plan.omissions.is_empty() { return "" }
   sights = plan.chosen.day.sights
+  stops = plan.chosen.stops()
   var output = "\nLeft out:\n"
   for omission in plan.omissions.sorted_by(each => -Int(sights[each.sight].rating)) {
     sight = sights[omission.sight]
     output.add("- {sight.name} (rated {sight.rating}): ")
-    output.add("{reason(plan.chosen, omission.sight, omission.obstacle)}.\n")
+    output.add("{reason(plan.chosen.day, stops, omission.sight, omission.obstacle)}.\n")
   }
 
   output
 }
 
-fn reason(itinerary: Itinerary, sight: Size, obstacle: Obstacle) -> Text {
-  day = itinerary.day
+pub fn missed_booking(day: Day, missed: Missed) -> Text {
+  sight = day.sights[missed.sight]
+  time = sight.booked else panic("only a booked sight is missed")
+  "the booking for {sight.name} at {show(time)} can't be kept: "
+    + reason(day, [], missed.sight, missed.obstacle)
+}
+
+fn reason(day: Day, stops: [Size], sight: Size, obstacle: Obstacle) -> Text {
   match obstacle {
     :not_in_table => "{day.sights[sight].place} isn't in the road table"
     :not_linked => "no road in the table leads there from {day.start}"
@@ -86,12 +94,13 @@ fn reason(itinerary: Itinerary, sight: Size, obstacle: Obstacle) -> Text {
       position = if at == 0 {
         "as the first stop"
       } else {
-        "after {day.sights[itinerary.stops()[at - 1]].name}"
+        "after {day.sights[stops[at - 1]].name}"
       }
 
       "with the other stops in the same order, at best, {position}, "
         + consequence(day, sight, overrun)
     }
+    :after_bookings(overrun) => consequence(day, sight, overrun)
   }
 }
 
