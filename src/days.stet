@@ -82,11 +82,13 @@ data SightForm {
   // These are read once the name is known, so that any mistake in them can name the sight.
   open: RawJson?,
   starts: RawJson?,
+  booked: RawJson?,
 }
 
 pub table TimesField | form: Str {
   open               | `a list of spans from 00:00 to 47:59, such as ["10:00-12:00", "13:00-17:00"]`
   starts             | `a list of times from 00:00 to 47:59, such as ["10:00", "14:00"]`
+  booked             | `a time from 00:00 to 47:59, such as "13:00"`
 }
 
 data DayForm {
@@ -149,6 +151,7 @@ fn SightForm.sight(self) -> Sight {
     outdoor: @outdoor,
     open,
     starts,
+    booked: @decoded<Time>(:booked, @booked)?.minute,
   }
 }
 

@@ -61,8 +61,9 @@ test "a sight's times are read, and an empty list isn't the same as none" {
   expect museum_with(`"open": ["9:30-12:00", "12:01-24:04"]`).open
     == [Span { opens: 570, closes: 720 }, Span { opens: 721, closes: 1444 }]
   expect museum_with(`"starts": ["00:00", "47:59"]`).starts == [0, 2879]
+  expect museum_with(`"booked": "13:00"`).booked == 780
   expect museum_with(`"open": []`).open?.size == 0 and museum_with(`"starts": []`).starts?.size == 0
-  expect not museum_with(`"open": null, "starts": null`).has_times()
+  expect not museum_with(`"open": null, "starts": null, "booked": null`).has_times()
 }
 
 test "each time in a list is later than the one before it, counting both ends of a span" {
@@ -89,6 +90,9 @@ test "times that can't be read name their sight" {
     (:starts, `"10:00"`),
     (:starts, `["10:00-12:00"]`),
     (:starts, `[600]`),
+    (:booked, `"13.00"`),
+    (:booked, `["13:00"]`),
+    (:booked, "true"),
   )
   expect museum_with("\"{field.name}\": {written}") fails BadDay.bad_times("Museum", field)
 }
