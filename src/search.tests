@@ -55,3 +55,19 @@ test "on 300 sample days, the search does as well as trying every order" {
     days_tried += 1
   }
 }
+
+test "on 300 sample days with times and bookings, the best tour has the least driving too" {
+  set_time_limit(120s)
+  var days_tried = 0, seed: u64 = 0
+  while days_tried < 300 {
+    seed += 1
+    (roads, day) = samples.booked_trip(seed, 9)
+    trip = trip_on(roads, day)
+    if not trip.can_reach(trip.lodging()) or not samples.fits_with_bookings(trip, []) { continue }
+    first = Tour.of(trip, samples.bookings_left(day, [])) else panic("the bookings fit")
+    tour = best_tour(trip, first)
+    expect (seed, (tour.enjoyment, -tour.driving))
+      == (seed, best_possible(trip, [], shuffled_sights(trip, seed)))
+    days_tried += 1
+  }
+}

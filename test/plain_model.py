@@ -1,10 +1,28 @@
 """What the program should say of a day by car. It shares no code with Stet or the old planner."""
 
+from bisect import bisect_left
 from collections import defaultdict, deque
 
 
 def minute_of(text):
     return int(text[:2]) * 60 + int(text[3:])
+
+
+def clock(minute):
+    return f"{minute // 60:02}:{minute % 60:02}"
+
+
+def has_times(sight):
+    return not sight.keys().isdisjoint(["open", "starts", "booked"])
+
+
+def keeps_times(sight, minute):
+    start, end = clock(minute), clock(minute + sight["minutes"])
+    return (
+        start == sight.get("booked", start)
+        and start in sight.get("starts", [start])
+        and ("open" not in sight or any(span[:5] <= start and end <= span[6:] for span in sight["open"]))
+    )
 
 
 def exits_of(roads):
@@ -34,6 +52,28 @@ class Model:
         )
         self.exits = exits_of(road for road in roads.values() if road[2] not in ("car", "all"))
         self.drives = {}
+        self.starts = {sight["name"]: self.possible_starts(sight) for sight in day["sights"] if has_times(sight)}
+        booked = [sight for sight in day["sights"] if "booked" in sight]
+        self.bookings = sorted(booked, key=lambda sight: sight["booked"])
+
+    def possible_starts(self, sight):
+        return [
+            start
+            for start in range(48 * 60)
+            if keeps_times(sight, start)
+            and (not sight["outdoor"] or self.sunrise <= start <= self.sunset - sight["minutes"])
+        ]
+
+    def visit(self, sight, arrival):
+        """Returns when a visit begins, and by how much it overruns."""
+        if (starts := self.starts.get(sight["name"])) is not None:
+            if arrival > starts[-1]:
+                return arrival, arrival - starts[-1]
+            return starts[bisect_left(starts, arrival)], 0
+        if sight["outdoor"]:
+            start = max(arrival, self.sunrise)
+            return start, start + sight["minutes"] - self.sunset
+        return arrival, 0
 
     def drives_from(self, place):
         if place not in self.drives:
@@ -41,38 +81,58 @@ class Model:
         return self.drives[place]
 
     def overrun(self, stops):
-        """Returns the minutes past sunset, the sight that runs that late, and the minutes late."""
-        here, now, dark, darkest = self.day["start"], self.leave, 0, None
+        """Returns the most that a stop overruns, the first that does so, and the minutes late."""
+        here, now, most, worst = self.day["start"], self.leave, 0, None
         for sight in stops:
-            now += self.drive(here, sight["place"])
-            if sight["outdoor"]:
-                now = max(now, self.sunrise)
-            here, now = sight["place"], now + sight["minutes"]
-            if sight["outdoor"] and now - self.sunset > dark:
-                dark, darkest = now - self.sunset, sight
-        return dark, darkest, max(now + self.drive(self.day["lodging"], here) - self.arrive_by, 0)
+            start, over = self.visit(sight, now + self.drive(here, sight["place"]))
+            here, now = sight["place"], start + sight["minutes"]
+            if over > most:
+                most, worst = over, sight
+        return most, worst, max(now + self.drive(self.day["lodging"], here) - self.arrive_by, 0)
 
     def drive(self, one, other):
         """A road takes as long either way, so this uses a search from either end if there is one."""
         return self.drives[other][one] if other in self.drives else self.drives_from(one)[other]
 
     def minutes_over(self, stops):
-        dark, _, late = self.overrun(stops)
-        return max(dark, late)
+        most, _, late = self.overrun(stops)
+        return max(most, late)
+
+    def fits_with_bookings(self, stops):
+        names = {sight["name"] for sight in stops}
+        return self.minutes_over(stops + [sight for sight in self.bookings if sight["name"] not in names]) == 0
+
+    def missed_booking(self):
+        for at, sight in enumerate(self.bookings):
+            obstacle, stops = self.ruling_out(sight), self.bookings[: at + 1]
+            if obstacle or self.minutes_over(stops) > 0:
+                obstacle = obstacle or self.consequence(stops, sight)
+                return f"the booking for {sight['name']} at {sight['booked']} can't be kept: {obstacle}"
+        return None
 
     def nearest_next(self):
         stops, here = [], self.day["start"]
-        left = [sight for sight in self.day["sights"] if sight["place"] in self.drives_from(here)]
-        while fitting := [sight for sight in left if self.minutes_over(stops + [sight]) == 0]:
+        left = [sight for sight in self.day["sights"] if not self.ruling_out(sight)]
+        while fitting := [sight for sight in left if self.fits_with_bookings(stops + [sight])]:
             nearest = min(fitting, key=lambda sight: self.drives_from(here)[sight["place"]])
             left.remove(nearest)
             stops.append(nearest)
             here = nearest["place"]
         return stops
 
-    def obstacle(self, stops, sight):
+    def ruling_out(self, sight):
         if sight["place"] not in self.drives_from(self.day["start"]):
             return self.road_obstacle(sight["place"])
+        if sight.get("open") == [] or sight.get("starts") == []:
+            return "it's shut today"
+        if self.starts.get(sight["name"]) == []:
+            light = " in daylight" if self.possible_starts({**sight, "outdoor": False}) else ""
+            return f"no visit of {sight['minutes']} min fits its times{light}"
+        return None
+
+    def obstacle(self, stops, sight):
+        if obstacle := self.ruling_out(sight):
+            return obstacle
         if self.minutes_over([sight]) > 0:
             return f"even as the only stop, {self.consequence([sight], sight)}"
         orders = [stops[:at] + [sight] + stops[at:] for at in range(len(stops) + 1)]
@@ -82,12 +142,16 @@ class Model:
         return f"with the other stops in the same order, at best, {position}, {consequence}"
 
     def consequence(self, stops, added):
-        dark, darkest, late = self.overrun(stops)
-        assert dark or late, f"{added['name']} would fit"
+        most, worst, late = self.overrun(stops)
+        assert most or late, f"{added['name']} would fit"
         effects = []
-        if dark:
-            visit = "it" if darkest is added else darkest["name"]
-            effects.append(f"{visit} would end {dark} min after sunset")
+        if most:
+            visit = "it" if worst is added else worst["name"]
+            if has_times(worst):
+                last = clock(self.starts[worst["name"]][-1])
+                effects.append(f"you would reach {visit} {most} min after its last possible start ({last})")
+            else:
+                effects.append(f"{visit} would end {most} min after sunset")
         if late:
             effects.append(f"you would reach the lodging {late} min late")
         return ", and ".join(effects)
