@@ -55,9 +55,13 @@ pub fn Tour.cost_of_adding(self, trip: Trip, sight: Size, at: Size) -> Int? {
   gap = @gaps[at]
   there = trip.drive(gap.from, sight)
   onward = trip.drive(sight, gap.to)
+  minutes = there + trip.day.sights[sight].minutes + onward
+
+  // Most tries don't fit even with no wait, which is quicker to see than when the visit begins.
+  if gap.departure + minutes > gap.latest_arrival { return none }
   end = try end_of_visit(trip, sight, gap.departure + there)
   if end + onward > gap.latest_arrival { return none }
-  there + trip.day.sights[sight].minutes + onward - trip.drive(gap.from, gap.to)
+  minutes - trip.drive(gap.from, gap.to)
 }
 
 pub fn Tour.adding(self, trip: Trip, sight: Size, at: Size) -> Tour? {
