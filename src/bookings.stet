@@ -38,10 +38,25 @@ pub fn in_order(day: Day) -> List<Size> {
 
   var booked = List<(Int, Size)>()
   for index, sight in day.sights {
+    invariant every (time, done) in booked {
+      done < index and day.sights[done].is_booked() and time == time_of(day, done)
+    }
+
+    invariant every later in 0..booked.size {
+      every earlier in 0..later { booked[earlier].1 != booked[later].1 }
+    }
+
+    invariant every done in 0..index {
+      if day.sights[done].is_booked() {
+        any entry in booked { entry.1 == done }
+      }
+    }
+
     if sight.booked is some(time) { booked.push((time, index)) }
   }
 
-  booked.sorted().map(((_, index)) => index)
+  booked.sort()
+  booked.map(((_, index)) => index)
 }
 
 // Returns none if every booking can be kept.

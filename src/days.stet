@@ -1,6 +1,6 @@
 // One visitor's day: where it starts and ends, when it's light, and what they'd like to see.
 import json { Json, RawJson }
-import ./clock { Minute, Time, show }
+import ./clock { Minute, Time, minute_count, show }
 import ./names { Name }
 import ./roads { Vehicle }
 
@@ -31,6 +31,9 @@ pub data Sight {
 }
 
 pub fn Sight.has_times(self) -> Bool {
+  // Only a sight with no times could be visited whenever one liked.
+  claim result == not every start in -1..minute_count { @is_within_times(start) }
+
   @open is not none or @starts is not none or @booked is not none
 }
 

@@ -1,7 +1,7 @@
 // Plans a day: asks the old planner, improves on its stops, and checks both itineraries.
 part proofs/planner
 
-import ./bookings { Missed }
+import ./bookings { Missed, are_in_order, time_of }
 import ./clock { Minute }
 import ./days { Day }
 import ./itinerary { Itinerary, Step, is_sound, place_after, stops_in, time_after }
@@ -95,7 +95,13 @@ pub fn plan(roads: [Road], day: Day) -> Plan {
   if not trip.can_reach(trip.lodging()) { fail NoPlan.cut_off }
   arrival = day.leave + trip.drive(trip.start(), trip.lodging())
   if arrival > day.arrive_by { fail NoPlan.too_far(arrival) }
-  if bookings.first_missed(trip) is some(missed) { fail NoPlan.booking(missed) }
+  if bookings.first_missed(trip) is some(missed) {
+    prove every steps: List<Step> { not is_sound(roads, day, steps) } by {
+      if is_sound(roads, day, steps) { none_is_missed(trip, steps, missed) }
+    }
+
+    fail NoPlan.booking(missed)
+  }
 
   nearest_next = itinerary_for(trip, answer.order)
   first = Tour.of(trip, answer.order) else panic("the stops of a checked itinerary fit the day")

@@ -74,3 +74,69 @@ proof fn stops_fit(trip: Trip, steps: [Step]) {
     trip.day.sights.size + 1,
   )
 }
+
+// Where the visit to a booked sight is among the steps.
+spec fn step_of(steps: [Step], sight: Size) -> Int {
+  steps.find_where(step => step.action == :visit(sight)) else 0
+}
+
+proof fn booking_is_visited(trip: Trip, steps: [Step], sight: Size) {
+  require is_sound(trip.roads, trip.day, steps)
+  require sight < trip.day.sights.size, trip.day.sights[sight].is_booked()
+
+  spec at = step_of(steps, sight)
+  claim 0 <= at < steps.size and steps[at].action == :visit(sight)
+  claim steps[at].start == time_of(trip.day, sight)
+}
+
+// An itinerary visits the bookings in order of time, so going straight from each to the next
+// would keep them too.
+proof fn bookings_fit(trip: Trip, steps: [Step], order: [Size]) {
+  require is_sound(trip.roads, trip.day, steps), are_in_order(trip.day, order)
+
+  spec done = if order.last() is some(last) { step_of(steps, last) + 1 } else { 0 }
+  claim 0 <= done <= steps.size and 0 <= trip.last_point(order) <= trip.day.sights.size
+  claim place_after(trip.day, steps, done) == place_of(trip.day, trip.last_point(order))
+  claim trip.end_of(order) <= time_after(trip.day, steps, done)
+  claim trip.minutes_over(order) == 0
+
+  decreases order.size
+
+  if order.last() is some(sight) {
+    earlier = order[..order.size - 1]
+    bookings_fit(trip, steps, earlier)
+    booking_is_visited(trip, steps, sight)
+    at = step_of(steps, sight)
+    if earlier.last() is some(previous) {
+      booking_is_visited(trip, steps, previous)
+      before = step_of(steps, previous)
+      if at < before {
+        takes_the_drive(trip, steps, at + 1, before, sight, previous)
+      }
+
+      prove before < at
+      takes_the_drive(trip, steps, before + 1, at, previous, sight)
+    } else {
+      takes_the_drive(trip, steps, 0, at, trip.day.sights.size, sight)
+    }
+
+    prove trip.end_of(order) <= steps[at].end
+    prove trip.last_overrun(order) <= 0
+  }
+
+  takes_the_drive(trip, steps, done, steps.size, trip.last_point(order), trip.day.sights.size + 1)
+}
+
+proof fn none_is_missed(trip: Trip, steps: [Step], missed: Missed) {
+  require is_sound(trip.roads, trip.day, steps)
+  claim not missed.is_true_of(trip)
+
+  order = bookings.in_order(trip.day)
+  prove every at, sight in order {
+    not missed.obstacle.keeps_from_following(trip, order[..at], sight)
+  } by {
+    bookings_fit(trip, steps, order[..at] + [sight])
+    booking_is_visited(trip, steps, sight)
+    visit_fits_alone(trip, steps, step_of(steps, sight), sight)
+  }
+}
