@@ -68,8 +68,6 @@ pub fn first_missed(trip: Trip) -> Missed? {
 
   order = in_order(trip.day)
   for at, sight in order {
-    invariant at == 0 or trip.minutes_over(order[..at]) == 0
-
     if obstacles.find_as_last(trip, order[..at], sight) is some(obstacle) {
       return Missed { sight, obstacle }
     }

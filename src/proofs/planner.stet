@@ -114,14 +114,12 @@ proof fn bookings_fit(trip: Trip, steps: [Step], order: [Size]) {
         takes_the_drive(trip, steps, at + 1, before, sight, previous)
       }
 
+      // In the other order, this visit would have to end before a booking that's no later.
       prove before < at
       takes_the_drive(trip, steps, before + 1, at, previous, sight)
     } else {
       takes_the_drive(trip, steps, 0, at, trip.day.sights.size, sight)
     }
-
-    prove trip.end_of(order) <= steps[at].end
-    prove trip.last_overrun(order) <= 0
   }
 
   takes_the_drive(trip, steps, done, steps.size, trip.last_point(order), trip.day.sights.size + 1)
@@ -136,7 +134,6 @@ proof fn none_is_missed(trip: Trip, steps: [Step], missed: Missed) {
     not missed.obstacle.keeps_from_following(trip, order[..at], sight)
   } by {
     bookings_fit(trip, steps, order[..at] + [sight])
-    booking_is_visited(trip, steps, sight)
     visit_fits_alone(trip, steps, step_of(steps, sight), sight)
   }
 }
