@@ -41,9 +41,10 @@ Left out:
 - Kerið (rated 3): with the other stops in the same order, at best, after Gullfoss, it would end 60 min after sunset, and you would reach the lodging 4 min late.
 ```
 
-It exits with 1 if the lodging can't be reached on time even with no stops, 2 for a mistake in the
-input, 3 if the output was lost, and 4 if the Python raised an exception, or its drive times or a
-plan failed the check. If the Python can't start, the code is 2, and if its process dies, it's 101.
+It exits with 1 if the lodging can't be reached on time even with no stops or a booking can't be
+kept, 2 for a mistake in the input, 3 if the output was lost, and 4 if the Python raised an
+exception, or its drive times or a plan failed the check. If the Python can't start, the code is 2,
+and if its process dies, it's 101.
 
 **The road table** is CSV, with a row for each stretch of road, which can be driven both ways.
 `closed_to` is empty, `all`, or any of `car`, `4x4`, `camper` and `bus` with spaces between them.
@@ -71,7 +72,7 @@ remaining stretches have no rows of their own.
 
 **The day** is JSON. A rating is a whole number from 1 up, and a plan's enjoyment is the sum of the
 ratings of the sights that it visits. A sight's `place` is its name unless it's given, and every
-other field is required. Write a time after midnight as `24:04`.
+other field shown here is required. Write a time after midnight as `24:04`.
 
     {
       "vehicle": "car",
@@ -84,6 +85,34 @@ other field is required. Write a time after midnight as `24:04`.
       ]
     }
 
+**A sight's times** are any of three more fields.
+
+| Field | What it means |
+|-|-|
+| `"open": ["10:00-12:00", "13:00-17:00"]` | The whole visit lies within one span, ends included. |
+| `"starts": ["10:00", "14:00"]` | The visit begins exactly at one of these times. |
+| `"booked": "13:00"` | The visit begins exactly then, and is in the plan whatever that costs in enjoyment. |
+
+In each list, every time must be later than the one before it, counting both ends of a span. So
+write `09:00-17:00` and not `09:00-12:00` and `12:00-17:00`, and `22:00-26:00` for hours that run
+past midnight. An empty list means that the sight is shut today.
+
+A *possible start* keeps to all of a sight's times, and to daylight if it's outdoors. A visit begins
+at its first possible start from arrival on:
+
+    12:55-13:00  Wait until Secret Lagoon starts
+    13:00-14:15  Visit Secret Lagoon (outdoors, rated 2, booked)
+
+The old planner keeps to the same times, and takes a sight only if every booking can still be kept
+after it, so the totals compare fairly. A sight with no possible start is left out because `it's shut
+today`, because `no visit of 75 min fits its times`, or because none does `in daylight`. Other
+obstacles say how long after a stop's last possible start you would reach it.
+
+If the bookings can't all be kept, there's no plan. The message names the first, in order of time,
+that can't be kept together with the earlier ones and the lodging:
+
+    daylight: the booking for Secret Lagoon at 13:00 can't be kept: you would reach it 20 min after its last possible start (13:00)
+
 **Two names are alike** if they're the same once case and accents are ignored (ö is o), and þ is
 read as th, ð as d and æ as ae. Two sights with names that are alike are refused, as are two rows
 for one stretch and two spellings of one place in the table. Any other spelling is another name, so
@@ -92,13 +121,18 @@ place has to be spelled as it is in the table, with its case and accents.
 
 A day with 30 sights takes about 0.1 s, and one with 500 sights on 4,900 roads about 3 s. The
 slowest day for the exact search, where 19 of 20 sights fit, takes about 2 s and 45 MB. Checking the
-closures adds about 0.3 s for a road of 5,000 one-minute stretches that are all closed.
+closures adds about 0.3 s for a road of 5,000 one-minute stretches that are all closed. Opening
+hours and start times add little. Bookings do only if there are very many: a day with 20 takes about
+0.3 s, one with 100 about 10 s, and one with 300 about five minutes.
 
 ## What you can rely on
 **Checked on every run.** Whatever the Python or the search proposes, both itineraries are checked
 against the road table and the day before anything is printed. It's proved that no plan skips this
 check, and that it accepts an itinerary exactly when:
 - each outdoor visit lies entirely between sunrise and sunset
+- each visit lies within one span of its sight's opening hours, and begins at one of its start times
+  and when it's booked, for whichever of those the sight has
+- every booked sight is visited
 - it leaves the start no earlier than asked, and ends at the lodging on time
 - each road is in the table, and isn't closed to the vehicle
 - no entry in the list of sights is visited twice
@@ -117,14 +151,18 @@ the times are accepted exactly when each is the quickest by roads that are open 
 - Every sight is either visited or listed as left out, and never both.
 - Each obstacle is real. If a sight has no room, no itinerary that keeps the rules above adds it
   among the plan's stops, with those in the same order. With any other obstacle, none visits it.
+- A sight that's said to be shut, or to have times that no visit fits, has no possible start, and
+  gets the first of the three reasons that applies.
 - An obstacle's minutes are exact for someone who takes the quickest drives and waits only for
-  sunrise. "At best" names a position where the larger overrun, past sunset or at the lodging, is
-  least.
+  sunrise or a first possible start. It names the stop that overruns most, the earliest on a tie,
+  with its true last possible start. "At best" names a position where the largest overrun, at a stop
+  or at the lodging, is least.
 - The roads that are blamed are closed to the vehicle, each has one end that it can reach, and
   every way to the sight uses one of them. A place that's said to be missing from the table, or to
   have no road from the start, is so.
 - There's "no plan" only if no itinerary could keep the rules, and the reason and its time of
-  arrival are right.
+  arrival are right. So a booking is said to be missed only if no itinerary could keep them all. The
+  one that's named is the first that can't be kept, and its obstacle is real.
 
 The proofs stop at the plan, before it's put into words. They don't say that a run will give a plan.
 That the search leaves out no sight that would still fit is checked on every run, as are a few of
@@ -133,13 +171,15 @@ If one failed, the command would stop with exit code 101 and print no plan.
 
 **Only tested.**
 - Reading the two files, which includes matching names however they're typed, and refusing names
-  that are alike or a closure that's in the wrong column.
+  that are alike, a closure that's in the wrong column or times that are out of order.
 - The printed words and line numbers, and the exit codes.
 - That the old planner's stops follow the nearest-next rule. They're compared with a plain model on
   drawn days, but a run only checks that they can be followed.
-- That there's a plan whenever the lodging can be reached on time.
+- That there's a plan whenever the lodging can be reached on time and the bookings can be kept.
+- That a visit in the plan begins at its first possible start, and not at a later one.
 - That opening any one of the blamed roads, and those beyond it, would give a way to the sight.
 - How good the plan is. If at most 20 sights could each be visited as the only stop, an exact search
-  finds the highest total there is. It's compared with trying every order on drawn days of eight
-  sights, and with a tour that's known to fit on days of up to 16. With more than 20, a better plan
-  may be missed, even one that only adds a sight by reordering the others.
+  finds the highest total there is with every booking. It's compared with trying every order on
+  drawn days of eight sights, with and without times, and with a tour that's known to fit on days of
+  up to 16 without times. With more than 20, a better plan may be missed, even one that only adds a
+  sight by reordering the others.
