@@ -19,7 +19,10 @@ None.
     plan could keep them all.
 11. No visit falls outside its sight's opening hours or start times.
 12. A day without `open`, `starts` or `booked` gets the same answer as it did before there were such
-    fields, about as quickly.
+    fields, about as quickly, unless it asks to leave later.
+13. Setting off later never costs me a stop, and never gets me to the lodging later.
+14. A day that doesn't ask to leave later gets the same answer as it did before it could, about as
+    quickly.
 
 ## Other rules that a user would notice
 - A run plans one day, with one span of daylight.
@@ -27,8 +30,13 @@ None.
 - An indoor sight with no `open`, `starts` or `booked` may be visited at midnight.
 - The very best plan is needed only with up to 20 sights within reach. A sight is within reach if it
   could be the only stop, whatever is booked, and booked sights count among the 20.
-- The day begins at `leave`. Someone who reaches a sight early waits there, for its first possible
-  start from their arrival on.
+- The day begins at `leave`, or with `leave_later` when the visitor sets off. Someone who reaches a
+  sight early waits there, for its first possible start from their arrival on.
+- With `leave_later`, the visitor sets off later by the sum of the plan's waits, or else by the most
+  minutes that leave every stop a possible start and reach the lodging no later. So a booking, a
+  closing time or sunset can hold the delay down, even if a later wait would make up the time.
+- Setting off later may move a visit to a later tour or a later span of its opening hours, if the
+  lodging is still reached no later.
 - A wait that ends at sunrise for an outdoor sight is `Wait for daylight`. Any other is `Wait until
   NAME starts` if the sight has `starts` or `booked`, and else `Wait until NAME opens`.
 - A visit may begin exactly at sunrise and end exactly at sunset, and the lodging may be reached
