@@ -13,6 +13,8 @@ pub type Action = drive(Size) | visit(Size)
 // Any time between two steps is spent waiting.
 pub data Step { action: Action, from: Text, to: Text, start: Minute, end: Minute }
 
+pub fn Step.minutes(self) -> Int { @end - @start }
+
 pub type Itinerary {
   pub readonly roads: List<Road>,
   pub readonly day: Day,
