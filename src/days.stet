@@ -63,6 +63,7 @@ pub data Day {
   vehicle: Vehicle,
   start: Text,
   leave: Minute,
+  leave_later: Bool = false,  // If it's true, `leave` is the earliest that they could set off.
   lodging: Text,
   arrive_by: Minute,
   sunrise: Minute,
@@ -98,6 +99,7 @@ data DayForm {
   vehicle: Vehicle,
   start: Name,
   leave: Time,
+  leave_later: Bool?,
   lodging: Name,
   arrive_by: Time,
   sunrise: Time,
@@ -172,6 +174,7 @@ pub fn parse(source: [u8]) -> Day {
     vehicle: form.vehicle,
     start: form.start.spelling,
     leave: form.leave.minute,
+    leave_later: form.leave_later else false,
     lodging: form.lodging.spelling,
     arrive_by: form.arrive_by.minute,
     sunrise: form.sunrise.minute,

@@ -96,3 +96,12 @@ test "times that can't be read name their sight" {
   )
   expect museum_with("\"{field.name}\": {written}") fails BadDay.bad_times("Museum", field)
 }
+
+fn day_with_leave_later(value: Str) -> Day {
+  parse(example.replace(`"lodging"`, "\"leave_later\": {value}, \"lodging\""))
+}
+
+test "leave_later is true, or else as if it were left out" {
+  expect day_with_leave_later("true") == Day { ..parse(example), leave_later: true }
+  expect day_with_leave_later(each("false", "null")) == parse(example)
+}

@@ -1,6 +1,5 @@
 import ./days { Day, Sight, Span }
 import ./planner
-import ./roads { Road }
 import ./samples { can_start, coast, museum, outdoors, trip_on, winter_day }
 
 // Plans a day that leaves at 09:00, and returns when it sets off and when each visit then begins.

@@ -4,6 +4,7 @@ part proofs/planner
 import ./bookings { Missed, are_in_order, time_of }
 import ./clock { Minute }
 import ./days { Day }
+import ./departures
 import ./itinerary { Itinerary, Step, is_sound, place_after, stops_in, time_after }
 import ./obstacles { Obstacle }
 import ./old_planner { OldPlanner }
@@ -106,7 +107,8 @@ pub fn plan(roads: [Road], day: Day) -> Plan {
   nearest_next = itinerary_for(trip, answer.order)
   first = Tour.of(trip, answer.order) else panic("the stops of a checked itinerary fit the day")
   tour = search.best_tour(trip, first)
-  chosen = itinerary_for(trip, tour.stops)
+  planned = itinerary_for(trip, tour.stops)
+  chosen = if day.leave_later { departures.put_off(trip, planned) } else { planned }
 
   Plan { chosen, nearest_next, omissions: omissions_from(chosen, trip), trip: proof_only(trip) }
 }

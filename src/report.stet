@@ -25,6 +25,12 @@ fn timetable(itinerary: Itinerary) -> Text {
   output.add("with daylight from {show(day.sunrise)} to {show(day.sunset)}\n\n")
 
   var now = day.leave
+  if day.leave_later and itinerary.steps.first() is some(first) and first.start > day.leave {
+    now = first.start
+    output.add("{show(now)}        Set off from {day.start}, ")
+    output.add("{now - day.leave} min later than {show(day.leave)}\n")
+  }
+
   for step in itinerary.steps {
     if step.start > now {
       output.add("{show(now)}-{show(step.start)}  {wait_before(day, step)}\n")

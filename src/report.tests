@@ -71,3 +71,24 @@ test "a booked visit is marked, and waited for" {
     "10:00-11:00  Visit Town museum (indoors, rated 6, booked)",
   ]
 }
+
+test "a day with no steps has no line for setting off" {
+  day = winter_day([])
+  expect text(planner.plan(coast(), Day { ..day, leave_later: true }))
+    == text(planner.plan(coast(), day))
+}
+
+test "setting off later changes only the timetable, and no reason for having no plan" (seed: u64) {
+  (roads, day) = samples.each_trip(seed, 7)
+  later_day = Day { ..day, leave_later: true }
+  usual = planner.plan(roads, day) catch planner.NoPlan(refusal) {
+    expect planner.plan(roads, later_day) fails planner.NoPlan(same) and same == refusal
+    return
+  }
+
+  later = planner.plan(roads, later_day)
+  expect later.chosen.steps.map(step => step.action) == usual.chosen.steps.map(step => step.action)
+  expect later.chosen.steps.last()?.end == usual.chosen.steps.last()?.end
+  expect totals(later) + omissions(later) == totals(usual) + omissions(usual)
+  expect text(later).contains("Set off") == (text(later) != text(usual))
+}
