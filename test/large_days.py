@@ -92,12 +92,17 @@ def wait_for(sight, start, day):
     return f"until {sight['name']} {'starts' if 'starts' in sight or 'booked' in sight else 'opens'}"
 
 
-def follow(output, roads, day):
-    """Checks the rules against the printed words, and returns the new and the old total."""
-    model, stops = Model(roads, day), []
+def follow_timetable(output, model):
+    """Checks the rules against the printed timetable, and returns its stops and the other sights."""
+    roads, day, stops = model.roads, model.day, []
     unvisited = {sight["name"]: sight for sight in day["sights"]}
-    here, now, total = day["start"], day["leave"], 0
-    wait = None
+    here, now = day["start"], day["leave"]
+    set_off = re.match(r".*\n\n(\S{5})        Set off from (\S+), ([1-9]\d*) min later than (\S{5})\n", output)
+    if set_off:
+        assert set_off[2] == here and set_off[4] == now
+        now = set_off[1]
+        assert minute_of(now) == model.leave + int(set_off[3])
+    delay, wait = minute_of(now) - model.leave, None
     for start, end, verb, rest in re.findall(r"^(\S{5})-(\S{5})  (\w+) (.*)$", output, re.M):
         assert start == now
         now, minutes = end, minute_of(end) - minute_of(start)
@@ -117,17 +122,24 @@ def follow(output, roads, day):
             assert model.visit(sight, minute_of(arrival))[0] == minute_of(start)
             assert wait is None or words == wait_for(sight, start, day)
             wait = None
-            total += sight["rating"]
             stops.append(sight)
         else:
             assert verb == "Wait" and wait is None and minutes > 0
             wait = (start, rest)
     assert wait is None and not any("booked" in sight for sight in unvisited.values())
     assert here == day["lodging"] and now <= day["arrive_by"]
+    assert delay == model.delay(stops)
     assert f"\n{now}        At the lodging in {here}," in output
+    return stops, unvisited
+
+
+def follow(output, roads, day):
+    """Checks all the printed words, and returns the new and the old total."""
+    model = Model(roads, day)
+    stops, unvisited = follow_timetable(output, model)
     assert sorted(re.findall(r"^- (\w+) ", output, re.M)) == sorted(unvisited)
     new, old = map(int, re.findall(r"(?:this plan|planner): (\d+)", output))
-    assert total == new >= old
+    assert sum(sight["rating"] for sight in stops) == new >= old
     assert f"\nEnjoyment with this plan: {summary(stops)}\n" in output
     assert f"\nWith the old nearest-next planner: {summary(model.nearest_next())}\n" in output
     left_out = sorted(unvisited.values(), key=lambda sight: -sight["rating"])

@@ -98,6 +98,26 @@ class Model:
         most, _, late = self.overrun(stops)
         return max(most, late)
 
+    def timing(self, stops, delay):
+        """Returns the minutes of waiting and the arrival at the lodging, or none if a stop is lost."""
+        here, now, waits = self.day["start"], self.leave + delay, 0
+        for sight in stops:
+            arrival = now + self.drive(here, sight["place"])
+            start, over = self.visit(sight, arrival)
+            if over > 0:
+                return None
+            here, now, waits = sight["place"], start + sight["minutes"], waits + start - arrival
+        return waits, now + self.drive(self.day["lodging"], here)
+
+    def delay(self, stops):
+        """Tries the sum of the waits, and then a minute less each time."""
+        if not self.day.get("leave_later"):
+            return 0
+        waits, arrival = self.timing(stops, 0)
+        return next(
+            delay for delay in range(waits, -1, -1) if (later := self.timing(stops, delay)) and later[1] <= arrival
+        )
+
     def fits_with_bookings(self, stops):
         names = {sight["name"] for sight in stops}
         return self.minutes_over(stops + [sight for sight in self.bookings if sight["name"] not in names]) == 0
