@@ -15,6 +15,10 @@ pub data Step { action: Action, from: Text, to: Text, start: Minute, end: Minute
 
 pub fn Step.minutes(self) -> Int { @end - @start }
 
+pub fn Step.move_to(edit self, start: Int) {
+  self = Step { ..self, start: Minute(start), end: Minute(start + @minutes()) }
+}
+
 pub type Itinerary {
   pub readonly roads: List<Road>,
   pub readonly day: Day,

@@ -4,7 +4,7 @@ part proofs/planner
 import ./bookings { Missed, are_in_order, time_of }
 import ./clock { Minute }
 import ./days { Day }
-import ./departures
+import ./departures { costs_nothing }
 import ./itinerary { Itinerary, Step, is_sound, place_after, stops_in, time_after }
 import ./obstacles { Obstacle }
 import ./old_planner { OldPlanner }
@@ -52,6 +52,14 @@ pub fn plan(roads: [Road], day: Day) -> Plan {
       asked_roads == roads
         and asked_day == day
         and given.order == stops_in(result.nearest_next.steps)
+    }
+  }
+
+  // Only a visitor who asks sets off later, and it costs nothing against the timing from `leave`.
+  claim if succeeds {
+    any itinerary_for(_, _) returned from_leave {
+      costs_nothing(result.chosen.steps, from_leave.steps)
+        and (day.leave_later or result.chosen.steps == from_leave.steps)
     }
   }
 

@@ -4,7 +4,7 @@ import ./clock { Minute }
 import ./days { Day }
 import ./roads { Road, open_roads }
 import ./routes { Network, is_quickest }
-import ./starts { are_first_starts, is_last_start }
+import ./starts { are_first_starts, is_last_start, is_possible_start }
 
 pub type Trip {
   pub readonly roads: List<Road>,
@@ -169,4 +169,34 @@ pub spec fn Trip.minutes_late(self, stops: [Size]) -> Int {
 // It's 0 just if the stops fit the day.
 pub spec fn Trip.minutes_over(self, stops: [Size]) -> Int {
   max(@worst_overrun(stops), @minutes_late(stops))
+}
+
+// If a visit can begin at `possible`, someone who's there by then waits for the first such start.
+pub proof fn Trip.visit_start_is_first(self, stop: Size, arrival: Minute, possible: Minute) {
+  require stop < @day.sights.size
+  require arrival <= possible and is_possible_start(@day, @day.sights[stop], possible)
+
+  spec first = @visit_start(stop, arrival)
+  claim arrival <= first <= possible and is_possible_start(@day, @day.sights[stop], first)
+  claim every start in Int(arrival)..first { not is_possible_start(@day, @day.sights[stop], start) }
+}
+
+// If a visit that begins at `possible` ends in time, the latest arrival is the last such start.
+pub proof fn Trip.latest_arrival_is_last_start(
+  self,
+  stop: Size,
+  leave_by: Minute,
+  possible: Minute,
+) {
+  require stop < @day.sights.size
+
+  spec sight = @day.sights[stop]
+
+  require possible + sight.minutes <= leave_by and is_possible_start(@day, sight, possible)
+
+  spec last = @latest_arrival(stop, leave_by)
+  claim possible <= last <= leave_by - sight.minutes and is_possible_start(@day, sight, last)
+  claim every start in last + 1..=leave_by - sight.minutes {
+    not is_possible_start(@day, sight, start)
+  }
 }
