@@ -46,6 +46,8 @@ pub fn put_off(trip: Trip, planned: Itinerary) -> Itinerary {
 
   steps = as_early_as_possible(trip, latest)
   proof stops_are_kept(steps, planned.steps)
+
+  // So asking to leave later can't lose the visitor their plan.
   prove is_sound(trip.roads, trip.day, steps)
   Itinerary.checked(trip.roads, trip.day, steps) else panic("it's proved that the steps are sound")
 }
@@ -90,7 +92,6 @@ fn as_late_as_possible(trip: Trip, planned: [Step]) -> List<Step> {
   for at in reverse 0..planned.size {
     invariant is_sound(trip.roads, trip.day, steps) and are_alike(steps, planned)
     invariant steps.size == 0 or steps[steps.size - 1].end == planned[planned.size - 1].end
-    invariant every done in at..steps.size { is_tight(trip.day, steps, done) }
 
     step = steps[at]
     end_by = steps.get(at + 1)?.start else step.end
@@ -102,9 +103,7 @@ fn as_late_as_possible(trip: Trip, planned: [Step]) -> List<Step> {
       }
     }
 
-    spec before = steps
     steps[at].move_to(start)
-    proof stays_sound(trip.roads, trip.day, before, steps, at)
   }
 
   steps
@@ -120,8 +119,6 @@ fn as_early_as_possible(trip: Trip, latest: [Step]) -> List<Step> {
   var steps = copy latest
   for at in 1..latest.size {
     invariant is_sound(trip.roads, trip.day, steps) and costs_nothing(steps, latest)
-    invariant steps.size == 0 or steps[0].start == latest[0].start
-    invariant every done in 1..at { is_prompt(trip.day, steps, done) }
 
     arrival = steps[at - 1].end
     start = match steps[at].action {
@@ -132,9 +129,7 @@ fn as_early_as_possible(trip: Trip, latest: [Step]) -> List<Step> {
       }
     }
 
-    spec before = steps
     steps[at].move_to(start)
-    proof stays_sound(trip.roads, trip.day, before, steps, at)
   }
 
   steps

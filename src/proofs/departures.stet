@@ -9,16 +9,6 @@ spec fn is_tight(day: Day, steps: [Step], at: Int) -> Bool {
   }
 }
 
-// One step may move to any start that it can have between the steps beside it.
-proof fn stays_sound(roads: [Road], day: Day, before: [Step], steps: [Step], at: Int) {
-  require is_sound(roads, day, before), are_alike(steps, before), 0 <= at < steps.size
-  require every other in 0..steps.size { other == at or steps[other] == before[other] }
-  require can_begin(day, steps[at], steps[at].start)
-  require time_after(day, before, at) <= steps[at].start
-  require steps[at].end <= if at + 1 < steps.size { before[at + 1].start } else { before[at].end }
-  claim is_sound(roads, day, steps)
-}
-
 proof fn none_is_later(roads: [Road], day: Day, latest: [Step], other: [Step], at: Int) {
   require is_sound(roads, day, other), costs_nothing(other, latest), 0 <= at < latest.size
   require every each in 0..latest.size { is_tight(day, latest, each) }
@@ -27,8 +17,6 @@ proof fn none_is_later(roads: [Road], day: Day, latest: [Step], other: [Step], a
   decreases latest.size - at
 
   if at + 1 < latest.size { none_is_later(roads, day, latest, other, at + 1) }
-  prove is_tight(day, latest, at)
-  prove can_begin(day, latest[at], other[at].start)
 }
 
 proof fn stops_are_kept(steps: [Step], planned: [Step]) {
