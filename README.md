@@ -113,6 +113,20 @@ that can't be kept together with the earlier ones and the lodging:
 
     daylight: the booking for Secret Lagoon at 13:00 can't be kept: you would reach it 20 min after its last possible start (13:00)
 
+**To set off later instead of waiting,** add `"leave_later": true` to the day. `leave` is then the
+earliest that the visitor could set off. The stops, their order and the roads stay the same, and the
+visitor sets off later by the sum of the plan's waits:
+
+    10:25        Set off from Reykjavík, 55 min later than 09:30
+    10:25-11:10  Drive road 36 to Þingvellir
+    11:10-12:40  Visit Þingvellir (outdoors, rated 8)
+
+If the whole sum would reach the lodging later, or lose a stop, as by missing a booking, the delay is
+the most minutes that do neither. Any wait that's left is shown as usual, and with no delay there's
+no `Set off` line. Both totals, the old planner's stops, the obstacles and the reasons for no plan
+are still worked out from `leave`. `false` and `null` are the same as leaving the field out, and any
+other value is a mistake.
+
 **Two names are alike** if they're the same once case and accents are ignored (ö is o), and þ is
 read as th, ð as d and æ as ae. Two sights with names that are alike are refused, as are two rows
 for one stretch and two spellings of one place in the table. Any other spelling is another name, so
@@ -122,8 +136,8 @@ place has to be spelled as it is in the table, with its case and accents.
 A day with 30 sights takes about 0.1 s, and one with 500 sights on 4,900 roads about 3 s. The
 slowest day for the exact search, where 19 of 20 sights fit, takes about 2 s and 45 MB. Checking the
 closures adds about 0.3 s for a road of 5,000 one-minute stretches that are all closed. Opening
-hours and start times add little. Bookings do only if there are very many: a day with 20 takes about
-0.3 s, one with 100 about 10 s, and one with 300 about five minutes.
+hours, start times and `leave_later` add little. Bookings do only if there are very many: a day with
+20 takes about 0.3 s, one with 100 about 10 s, and one with 300 about five minutes.
 
 ## What you can rely on
 **Checked on every run.** Whatever the Python or the search proposes, both itineraries are checked
@@ -153,16 +167,19 @@ the times are accepted exactly when each is the quickest by roads that are open 
   among the plan's stops, with those in the same order. With any other obstacle, none visits it.
 - A sight that's said to be shut, or to have times that no visit fits, has no possible start, and
   gets the first of the three reasons that applies.
-- An obstacle's minutes are exact for someone who takes the quickest drives and waits only for
-  sunrise or a first possible start. It names the stop that overruns most, the earliest on a tie,
-  with its true last possible start. "At best" names a position where the largest overrun, at a stop
-  or at the lodging, is least.
+- An obstacle's minutes are exact for someone who sets off at `leave`, takes the quickest drives and
+  waits only for sunrise or a first possible start. It names the stop that overruns most, the
+  earliest on a tie, with its true last possible start. "At best" names a position where the largest
+  overrun, at a stop or at the lodging, is least.
 - The roads that are blamed are closed to the vehicle, each has one end that it can reach, and
   every way to the sight uses one of them. A place that's said to be missing from the table, or to
   have no road from the start, is so.
 - There's "no plan" only if no itinerary could keep the rules, and the reason and its time of
   arrival are right. So a booking is said to be missed only if no itinerary could keep them all. The
   one that's named is the first that can't be kept, and its obstacle is real.
+- Setting off later keeps every stop and road of the plan that was timed from `leave`, in order, and
+  reaches the lodging no later. No itinerary that does so could set off later still, and from then on
+  each step begins as soon as it can. A plan isn't put off unless the day asks for it.
 
 The proofs stop at the plan, before it's put into words. They don't say that a run will give a plan.
 That the search leaves out no sight that would still fit is checked on every run, as are a few of
@@ -176,7 +193,10 @@ If one failed, the command would stop with exit code 101 and print no plan.
 - That the old planner's stops follow the nearest-next rule. They're compared with a plain model on
   drawn days, but a run only checks that they can be followed.
 - That there's a plan whenever the lodging can be reached on time and the bookings can be kept.
-- That a visit in the plan begins at its first possible start, and not at a later one.
+- That without `leave_later`, a visit begins at its first possible start, and not at a later one.
+- That `leave_later` makes no difference to which stops and roads are chosen, or to the totals, the
+  obstacles and the reasons for no plan. Drawn days are run both ways, and their delays are compared
+  with a plain model that adds up the waits.
 - That opening any one of the blamed roads, and those beyond it, would give a way to the sight.
 - How good the plan is. If at most 20 sights could each be visited as the only stop, an exact search
   finds the highest total there is with every booking. It's compared with trying every order on
