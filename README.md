@@ -140,31 +140,38 @@ hours, start times and `leave_later` add little. Bookings do only if there are v
 20 takes about 0.3 s, one with 100 about 10 s, and one with 300 about five minutes.
 
 ## What you can rely on
-**Checked on every run.** Whatever the Python or the search proposes, both itineraries are checked
-against the road table and the day before anything is printed. It's proved that no plan skips this
-check, and that it accepts an itinerary exactly when:
+The proofs are about the road table and the day as they were read, and they stop at the plan, before
+it's put into words. They don't say that a run will give a plan.
+
+**Checked on every run.** Before anything is printed, both planners' itineraries are checked against
+the road table and the day. It's proved that no plan skips this check, and that it accepts an
+itinerary exactly when:
 - each outdoor visit lies entirely between sunrise and sunset
 - each visit lies within one span of its sight's opening hours, and begins at one of its start times
   and when it's booked, for whichever of those the sight has
 - every booked sight is visited
 - it leaves the start no earlier than asked, and ends at the lodging on time
-- each road is in the table, and isn't closed to the vehicle
+- each road is a row of the table that isn't closed to the vehicle
 - no entry in the list of sights is visited twice
 - each step starts where the last one ended, no earlier, and takes its full time.
 
 Every drive time from the Python is checked too, even one that neither plan takes. It's proved that
 the times are accepted exactly when each is the quickest by roads that are open to the vehicle.
 
-**Proved,** for the road table and the day as they were read.
+Each run also checks that no sight that's left out would fit with the plan's stops in the same order,
+and a few of the search's own assumptions. If one of those failed, the command would stop with exit
+code 101 and print no plan.
+
+**Proved.** Here, "no itinerary" means none that would pass the check above.
 - No table is accepted if it closes a stretch while other rows of that road join the same two places
   within 600 minutes. The search for such a row finds the first one and a quickest way round it, and
-  finds nothing in any other table. Which names are alike is only tested.
+  finds nothing in any other table.
 - The stops beside a total are the itinerary's visits, in order. The total is the sum of their
   ratings, each counted once.
 - The new total is at least that of the stops that the old planner gave.
 - Every sight is either visited or listed as left out, and never both.
-- Each obstacle is real. If a sight has no room, no itinerary that keeps the rules above adds it
-  among the plan's stops, with those in the same order. With any other obstacle, none visits it.
+- Each obstacle is real. If it says "with the other stops in the same order", no itinerary adds the
+  sight to the plan's stops in that order. With any other obstacle, none visits it at all.
 - A sight that's said to be shut, or to have times that no visit fits, has no possible start, and
   gets the first of the three reasons that applies.
 - An obstacle's minutes are exact for someone who sets off at `leave`, takes the quickest drives and
@@ -172,31 +179,26 @@ the times are accepted exactly when each is the quickest by roads that are open 
   earliest on a tie, with its true last possible start. "At best" names a position where the largest
   overrun, at a stop or at the lodging, is least.
 - The roads that are blamed are closed to the vehicle, each has one end that it can reach, and
-  every way to the sight uses one of them. A place that's said to be missing from the table, or to
-  have no road from the start, is so.
-- There's "no plan" only if no itinerary could keep the rules, and the reason and its time of
-  arrival are right. So a booking is said to be missed only if no itinerary could keep them all. The
-  one that's named is the first that can't be kept, and its obstacle is real.
-- Setting off later keeps every stop and road of the plan that was timed from `leave`, in order, and
-  reaches the lodging no later. No itinerary that does so could set off later still, and from then on
-  each step begins as soon as it can. A plan isn't put off unless the day asks for it.
-
-The proofs stop at the plan, before it's put into words. They don't say that a run will give a plan.
-That the search leaves out no sight that would still fit is checked on every run, as are a few of
-its own assumptions, such as that the exact search's stops fit and have the total that it expects.
-If one failed, the command would stop with exit code 101 and print no plan.
+  every way to the sight uses one of them. If a sight's place is said to be missing from the table,
+  or to have no road from the start, that's true.
+- You're told that there's no plan only if no itinerary exists, and the reason that's given is true.
+  So a booking is said to be missed only if no itinerary could keep them all. That the one that's
+  named is the first is proved only if the vehicle can reach the earlier ones.
+- When a plan is put off, it keeps every stop and road, in order, and reaches the lodging no later.
+  No itinerary that does so could set off later still, and each step after setting off begins as
+  soon as it can. That a plan is put off just when the day asks for it is only tested.
 
 **Only tested.**
-- Reading the two files, which includes matching names however they're typed, and refusing names
-  that are alike, a closure that's in the wrong column or times that are out of order.
+- Reading the two files. That includes which names are alike, matching names however they're typed,
+  and refusing a sight that's listed twice, a closure in the wrong column or times out of order.
 - The printed words and line numbers, and the exit codes.
 - That the old planner's stops follow the nearest-next rule. They're compared with a plain model on
   drawn days, but a run only checks that they can be followed.
 - That there's a plan whenever the lodging can be reached on time and the bookings can be kept.
-- That without `leave_later`, a visit begins at its first possible start, and not at a later one.
-- That `leave_later` makes no difference to which stops and roads are chosen, or to the totals, the
-  obstacles and the reasons for no plan. Drawn days are run both ways, and their delays are compared
-  with a plain model that adds up the waits.
+- That without `leave_later`, the day begins at `leave`, and each visit at its first possible start.
+- That adding `leave_later` to a day changes none of its stops, roads, totals, obstacles or reasons
+  for no plan, or when the lodging is reached. Drawn days are run both ways, and their delays are
+  compared with a plain model that adds up the waits.
 - That opening any one of the blamed roads, and those beyond it, would give a way to the sight.
 - How good the plan is. If at most 20 sights could each be visited as the only stop, an exact search
   finds the highest total there is with every booking. It's compared with trying every order on
