@@ -46,3 +46,69 @@ It said more than the claims in two places, and is corrected in the next commit.
 - That the missed booking is the first isn't fully proved. Its claim counts a drive with no open road
   as 0 minutes, so an earlier booking that can't be reached passes as kept. The program does name the
   right one.
+
+## 2027-01-07, second review, at 9020f36
+**Two bugs found.** Both need unusual input. Gap 7 is the likeliest to be met.
+
+### Bugs, worst first
+1. **A closure is ignored if its column's heading has a line break, and a car is sent down the closed
+   road.** A spreadsheet writes such a heading when the cell ends in a stray new line. Take
+   examples/day.json with Þingvellir as the lodging and `"sights": []`, and this table:
+
+   ```
+   road,from,to,minutes,closed_to,"closed_to
+   "
+   36,Reykjavík,Þingvellir,45,,all
+   ```
+
+   - Right answer: exit 2. README.md says "Any other column has to be empty, so that a closure can't
+     be overlooked there", and rule 3 in NOTES.md forbids the drive. The table is refused if that
+     heading is `closed_to`, `Closed_to` or `notes`, or `closed_to` and a space.
+   - What it did: exit 0 with no warning, and `09:30-10:15  Drive road 36 to Þingvellir`.
+   - It's the same with the break before the word, with CRLF or a form feed, with the two columns
+     swapped, and with `minutes` or `to` as the word. It takes a plain `closed_to` column as well:
+     without one, the table is refused.
+2. **Of two plans with the same enjoyment, it can give the one with 150 min more driving.** Take the
+   files in examples/, with Reykjavík as the lodging, `leave` at 09:00, and these 20 indoor sights in
+   this order. Call that day, without its sights, the *Reykjavík day*.
+
+   | Name | Place | Minutes | Rating |
+   |-|-|-|-|
+   | Town 0 to Town 17 | Reykjavík | 30 | 1 |
+   | Katla ice cave | Vík | 240 | 20 |
+   | Super jeep tour | Hvolsvöllur | 390 | 20 |
+
+   - Right answer: Super jeep tour alone, for 20, with 194 min of driving. NOTES.md says that the
+     search prefers less driving on a tie, and only 20 sights are within reach.
+   - What it did: Katla ice cave alone, for 20, with 344 min of driving. With the last two sights
+     listed the other way round, it gives the right answer.
+
+### What was tried, all through the built program
+- 1,500 drawn days of 16 to 24 sights on the example's roads, with opening hours, tours and bookings,
+  against an exact search written for this review. All had the highest total and the least driving
+  for it, or rightly had no plan.
+- Days that set many small sights in town against a few good ones far away (bug 2 and gap 7).
+- About 115 odd files: headings, line endings, spreadsheet exports, forms of numbers and times,
+  escapes and deep nesting in the JSON, and letters from other alphabets (bug 1).
+- How it's run: an empty environment, other locales, stray Python modules and settings, a moved or
+  linked program, closed streams, 40 runs at once, and killing it or its Python. All was well.
+- 300 sights on 28,560 roads, many of them closed, took 8 s.
+
+### More gaps for the owner to decide
+Each was seen, and none breaks a rule in SPEC.md or NOTES.md.
+
+7. **With more than 20 sights, the plan can have half of the best total, and not just 1 or 2 less**
+   (see gap 5). On the Reykjavík day, list 17 indoor sights in Reykjavík, each of 30 min and rated 1.
+   Add three outdoor ones of 60 min, rated 10: Skógafoss, and Reynisfjara and Dyrhólaey at Vík. The
+   plan sees all three, for 32. **List an 18th in town, and it never leaves Reykjavík, for 18,** with
+   no sign that it could do better. Of 300 drawn days with 17 to 26 town sights rated 1 or 2, and four
+   on the south coast rated 9 or 10, 153 did worse than with a part of the same list, at worst 26
+   against 46. The limit that the owner accepted may cost more than they thought.
+8. **A through row can hide a closure.** With just the rows `1,Reykjavík,Selfoss,55,` and
+   `1,Reykjavík,Hveragerði,40,all`, the plan drives road 1 to Selfoss. README.md names this limit.
+9. **A row can't be commented out with `#`.** Put one before the example's row for road 36, and add
+   `36,Reykjavík,Þingvellir,45,all`. The plan says `Drive road #36 to Þingvellir`.
+10. **`open` and `starts` can cost as much time as bookings,** though README.md says that they "add
+    little". A day of 200 short stops took 1 s with no times, 37 s with one narrow span each, and 40 s
+    with one start or one booking each. With 100 stops it's 4 s, and with 30 it's 0.1 s, so no real
+    visitor would notice.
