@@ -754,3 +754,21 @@ test "a visitor who doesn't want to leave later waits" {
 
     """
 }
+
+const day_to_thingvellir = `
+  {"vehicle": "car", "start": "Reykjavík", "leave": "09:30", "lodging": "Þingvellir",
+   "arrive_by": "19:00", "sunrise": "11:10", "sunset": "15:55", "sights": []}
+  `
+
+test "a closure under a heading with a line break isn't ignored" {
+  road_table = each(
+    "road,from,to,minutes,closed_to,\"closed_to\n\"\n36,Reykjavík,Þingvellir,45,,all\n",
+    "road,from,to,minutes,closed_to,\"\nto\"\n36,Reykjavík,Þingvellir,45,,all\n",
+    "road,from,to,\"\r\nminutes\",minutes,closed_to\r\n36,Reykjavík,Þingvellir,all,45,\r\n",
+  )
+
+  expect run_on(road_table, day_to_thingvellir) == 2
+  expect only_says(
+    `roads.csv: line 3: "all" is in a column other than road, from, to, minutes and closed_to`
+  )
+}
