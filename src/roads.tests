@@ -52,6 +52,35 @@ test "a road is never open to a vehicle that its row names, in whatever column" 
   expect Set.of(roads[0].closed_to) == Set.of(named)
 }
 
+// Returns a quoted heading that may have spaces, control characters or unseen ones around it.
+fn padded(word: Str, edit rng: random.Rng) -> Text {
+  padding = " \t\n\r\u{b}\u{c}\u{1f}\u{85}\u{a0}\u{ad}\u{200b}\u{2028}\u{feff}_".char_list()
+  var ends: List<Text> = ["", ""]
+  for edit end in ends {
+    while rng.chance(0.3) { end.push_char(padding[rng.below(padding.size)]) }
+  }
+
+  "\"{ends[0]}{word}{ends[1]}\""
+}
+
+test "text in a sixth column is refused, whatever its heading looks like" (seed: u64) {
+  var rng = random.new(seed)
+  usual: List<(Text, Text)> = [
+    ("road", "1"),
+    ("from", "A"),
+    ("to", "B"),
+    ("minutes", "5"),
+    ("closed_to", "bus"),
+  ]
+  for (word, cell) in usual {
+    var columns = usual + [(padded(word, edit rng), cell)]
+    rng.shuffle(edit columns)
+    text =
+      "{columns.map(column => column.0).join(",")}\n{columns.map(column => column.1).join(",")}"
+    expect parse(text) fails _
+  }
+}
+
 test "a second row for the same stretch is refused" {
   row = each("F1,A,B,5,all", "F1,B,A,9,all", "f1,a,b,5,all")
   expect parse("{header}F1,A,B,5,\n{row}\n") fails BadTable.repeated(3, 2)
