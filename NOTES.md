@@ -23,6 +23,7 @@ None.
 13. Setting off later never costs me a stop, and never gets me to the lodging later.
 14. A day that doesn't ask to leave later gets the same answer as it did before it could, about as
     quickly.
+15. I'm never sent down a closed road because of a column's heading.
 
 ## Other rules that a user would notice
 - A run plans one day, with one span of daylight.

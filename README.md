@@ -48,8 +48,9 @@ and if its process dies, it's 101.
 
 **The road table** is CSV, with a row for each stretch of road, which can be driven both ways.
 `closed_to` is empty, `all`, or any of `car`, `4x4`, `camper` and `bus` with spaces between them.
-Any other column has to be empty, so that a closure can't be overlooked there. The example's times
-and closures are made up, so don't drive by them.
+Any other column has to be empty, so that a closure can't be overlooked there. A heading may have
+spaces or tabs around it, but with anything else, such as a line break, it's another column. The
+example's times and closures are made up, so don't drive by them.
 
     road,from,to,minutes,closed_to
     35,Geysir,Gullfoss,10,

@@ -75,11 +75,19 @@ fn parse_closures(cell: Str, line: Int) -> List<Vehicle> {
   vehicles
 }
 
+const spaces_and_tabs = ascii_set(" \t")
+
+// The names that `decode` knows the columns by. It trims less than `trim` does, so a heading with a
+// line break isn't one of Row's.
+fn headings(reader: csv.Reader) -> List<Text> {
+  reader.names.map(name => name.trim_chars(spaces_and_tabs))
+}
+
 // A cell that nothing reads could be a closure, as the second half of "bus,car" is.
-fn refuse_unread_cells(reader: csv.Reader) {
+fn refuse_unread_cells(reader: csv.Reader, columns: [Text]) {
   known = csv.column_names<Row>()
   for at, cell in reader.row {
-    if not cell.is_blank() and not known.has(reader.names[at].trim()) {
+    if not cell.is_blank() and not known.has(columns[at]) {
       fail BadTable.unknown_column(reader.line, cell.trim())
     }
   }
@@ -97,11 +105,12 @@ pub fn parse(text: Str) -> List<Road> {
   }
 
   var reader = csv.named_reader(text, ',')
+  columns = headings(reader)
   var roads = List<Road>(), lines = Map<(Text, Text, Text), Int>()
   var places = Map<Text, Mention>()
   while reader.next() {
     row = reader.decode<Row>(csv.RecordOptions { trim_cells: true })
-    refuse_unread_cells(reader)
+    refuse_unread_cells(reader, columns)
 
     // If a closure were added as a second row, the first row would still leave the road open.
     stretch = row.stretch()
