@@ -772,3 +772,29 @@ test "a closure under a heading with a line break isn't ignored" {
     `roads.csv: line 3: "all" is in a column other than road, from, to, minutes and closed_to`
   )
 }
+
+test "a row that's commented out isn't driven" {
+  road_table = """
+    road,from,to,minutes,closed_to
+    1,Reykjavík,Hveragerði,40,
+    #36,Reykjavík,Þingvellir,45,
+    36,Reykjavík,Þingvellir,45,all
+    """
+  expect run_on(road_table, day_to_thingvellir) == 2
+  expect only_says("roads.csv: line 3: a row can't be commented out, so delete the row or the #")
+}
+
+test "a # later in a road's name is part of it" {
+  road_table = "road,from,to,minutes,closed_to\nRoute #36,Reykjavík,Þingvellir,45,\n"
+  expect run_on(road_table, day_to_thingvellir) == 0
+  expect Stdout.out == """
+    From Reykjavík to Þingvellir by car, with daylight from 11:10 to 15:55
+
+    09:30-10:15  Drive road Route #36 to Þingvellir
+    10:15        At the lodging in Þingvellir, due by 19:00
+
+    Enjoyment with this plan: 0 (no stops)
+    With the old nearest-next planner: 0 (no stops)
+
+    """
+}
