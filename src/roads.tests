@@ -86,6 +86,44 @@ test "a second row for the same stretch is refused" {
   expect parse("{header}F1,A,B,5,\n{row}\n") fails BadTable.repeated(3, 2)
 }
 
+// Returns a table of these rows, with its columns in this order. Each row has text to put before
+// it.
+fn table_of(rows: [(Text, Road)], order: [Size]) -> Text {
+  var text = order.map(column => csv.column_names<Row>()[column]).join(",")
+  for (before, road) in rows {
+    closed_to = road.closed_to.map(vehicle => vehicle.word).join(" ")
+    cells: List<Text> = [road.name, road.from, road.to, "{road.minutes}", closed_to]
+    text.add("\n{before}{order.map(column => cells[column]).join(",")}")
+  }
+
+  text
+}
+
+// The desk closes some stretches of a chain of roads. It comments each old row out, and adds a new
+// one.
+test "a row that's commented out never gets a car past a closure" (seed: u64) {
+  var rng = random.new(seed), order: List<Size> = [0, 1, 2, 3, 4]
+  marks: List<Text> = ["#", "# ", "##", " #", "\t#", "\u{a0}#", "\u{200b} #", "\u{feff}#"]
+  for _ in 0..20 {
+    mark = marks[rng.below(marks.size)]
+    var rows = List<(Text, Road)>()
+    for at in 0..3 {
+      ends = rng.sample<Text>(["P{at}", "P{at + 1}"], 2)
+      road = Road { name: "{at}", from: ends[0], to: ends[1], minutes: 5 }
+      if at == 0 or rng.chance(0.5) {
+        rows.extend([(mark, road), ("", Road { ..road, closed_to: [:car] })])
+      } else {
+        rows.push(("", road))
+      }
+    }
+
+    rng.shuffle(edit rows)
+    rng.shuffle(edit order)
+    roads = parse(table_of(rows, order)) catch _ { continue }
+    expect every at in 1..=3 { quickest_drive(roads, :car, "P0", "P{at}") is none }
+  }
+}
+
 test "two roads can join the same places" {
   expect parse("{header}1,A,B,5,all\n39,A,B,9,\n").size == 2
 }
