@@ -1,7 +1,11 @@
 # Notes
 
 ## Open questions
-None.
+- Should every row that begins with `#` be refused, whichever column is first? The owner says that a
+  `#` anywhere but at the start of a road stays part of the name. But if `from` or `to` is first, two
+  rows that are commented out can meet at `#Reykjavík` and be driven, which breaks rule 15. So for now
+  just that is refused: a row begins with a `#` place that another row has too, and the table also has
+  the place without it.
 
 ## Rules that must always hold
 1. I'm never sent to an outdoor sight in the dark, not even for the last minute of the visit.
@@ -23,7 +27,8 @@ None.
 13. Setting off later never costs me a stop, and never gets me to the lodging later.
 14. A day that doesn't ask to leave later gets the same answer as it did before it could, about as
     quickly.
-15. I'm never sent down a closed road because of a column's heading.
+15. I'm never sent down a closed road because of a column's heading, or a row that I commented out
+    with `#`.
 
 ## Other rules that a user would notice
 - A run plans one day, with one span of daylight.

@@ -67,6 +67,15 @@ If those rows are a real branch of the road, give the branch another name. A str
 Road can be closed, since the other way round takes longer. Rows are the same road if their road
 names are alike, as described below.
 
+**A row can't be commented out.** One whose road begins with `#`, once spaces and unseen characters
+are dropped, is refused:
+
+    daylight: roads.csv: line 3: a row can't be commented out, so delete the row or the #
+
+A `#` anywhere else, or any other mark, is part of the name, so a row that begins with `//` is still
+driven. The one exception is for a table whose first column is `from` or `to`. There a row that begins
+with `#Vík` is refused too, if another row leads to `#Vík` and the table also has `Vík`.
+
 A closure can still go unnoticed if an end or its road is misspelled in some other way, or isn't in
 the table. So can one whose other rows take more than 600 minutes, or one under a through row whose
 remaining stretches have no rows of their own.

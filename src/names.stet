@@ -23,6 +23,11 @@ pub Name is Shown, FromText {
   }
 }
 
+// Returns the first character that's neither a space nor one that can't be seen.
+pub fn first_seen(text: Str) -> Char? {
+  text.chars.first_where(char => not char.is_space() and not unicode.is_default_ignorable(char))
+}
+
 // Is the same for two names that are alike: they differ only in case, in accents, or in whether
 // þ, ð and æ are spelled out. text_search.fold would also merge other letters, such as ŋ and n.
 pub fn key(spelling: Str) -> Text {

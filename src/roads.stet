@@ -39,6 +39,7 @@ pub type BadTable =
   | no_roads
   | unknown_vehicle(line: Int, word: Text)
   | unknown_column(line: Int, cell: Text)
+  | commented_out(line: Int)
   | repeated(line: Int, first: Int)
   | respelled(line: Int, place: Text, first: Mention)
   | overlaps(line: Int, road: Text, way: List<Int>)
@@ -53,6 +54,8 @@ pub BadTable is Shown {
         "line {line}: closed_to has \"{word}\", which isn't car, 4x4, camper, bus or all"
       :unknown_column(line, cell) =>
         "line {line}: \"{cell}\" is in a column other than road, from, to, minutes and closed_to"
+      :commented_out(line) =>
+        "line {line}: a row can't be commented out, so delete the row or the #"
       :repeated(line, first) => "line {line}: this stretch of road is already on line {first}"
       :respelled(line, place, first) =>
         "line {line}: {place} is written as {first.spelling} on line {first.line}"
@@ -93,6 +96,30 @@ fn refuse_unread_cells(reader: csv.Reader, columns: [Text]) {
   }
 }
 
+// As part of a road's name, a # would keep an old open row from counting as a repeat of a closed
+// one.
+fn refuse_commented_road(reader: csv.Reader, columns: [Text]) {
+  if columns.find("road") is some(at) and names.first_seen(reader.row[at]) == '#' {
+    fail BadTable.commented_out(reader.line)
+  }
+}
+
+// If the table begins with a place's column, a # before a row makes a double of that place. One
+// such row leads nowhere, but two can be driven. Returns the first row that would be.
+fn first_through_double(roads: [Road], column: Str, places: Map<Text, Mention>) -> Size? {
+  roads.find_where(road => {
+    place = match column {
+      "from" => road.from
+      "to" => road.to
+      else => return false
+    }
+
+    place.starts_with("#")
+      and places.has(names.key(place.trim_chars(ascii_set("# "))))
+      and roads.count(other => other.touches(place)) > 1
+  })
+}
+
 // Is the same for two rows about one stretch of road, whichever way round they're written.
 fn Row.stretch(self) -> (Text, Text, Text) {
   (name, from, to) = (@road.key(), @from.key(), @to.key())
@@ -109,6 +136,7 @@ pub fn parse(text: Str) -> List<Road> {
   var roads = List<Road>(), lines = Map<(Text, Text, Text), Int>()
   var places = Map<Text, Mention>()
   while reader.next() {
+    refuse_commented_road(reader, columns)
     row = reader.decode<Row>(csv.RecordOptions { trim_cells: true })
     refuse_unread_cells(reader, columns)
 
@@ -136,8 +164,12 @@ pub fn parse(text: Str) -> List<Road> {
   }
 
   if roads.is_empty() { fail BadTable.no_roads }
+  row_lines = lines.values()  // A Map keeps its order, so these are in the order of the rows.
+  if first_through_double(roads, columns[0], places) is some(row) {
+    fail BadTable.commented_out(row_lines[row])
+  }
+
   if closures.first_overlap(roads) is some(overlap) {
-    row_lines = lines.values()  // A Map keeps its order, so these are in the order of the rows.
     way = overlap.way.map(row => row_lines[row]).sorted()
     fail BadTable.overlaps(row_lines[overlap.row], roads[overlap.row].name, way)
   }

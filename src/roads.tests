@@ -124,6 +124,25 @@ test "a row that's commented out never gets a car past a closure" (seed: u64) {
   }
 }
 
+test "a road that begins with # is refused, in whatever column and whatever else is wrong" {
+  name = each("#1", "#", " # 1", "\"#1\"", "\u{a0}#1", "\u{200b} \u{ad}#1", "\u{200e}#1")
+  expect parse("{header}1,A,B,5,\n{name},A,B,{each("5", "?")},\n") fails BadTable.commented_out(3)
+  expect parse("from,to, road,minutes,closed_to\nA,B,{name},5,\n") fails BadTable.commented_out(2)
+}
+
+test "a # anywhere else, or any other mark, is part of the name" {
+  name = each("1#", "Route #1", "//1", ";1", "-1", "＃1")
+  expect parse("{header}{name},#A,#B,5,\n") == [Road { name, from: "#A", to: "#B", minutes: 5 }]
+}
+
+test "a # that begins a row's place is refused only if it could lead through a double of a place" {
+  (first, second) = each(("from", "to"), ("to", "from"))
+  table_with_double = "{first},{second},road,minutes,closed_to\nA,B,1,5,all\n#A,B,1,5,\n"
+  expect parse(table_with_double).size == 2
+  expect parse("{table_with_double}#C,B,2,5,\n#C,D,2,5,\n").size == 4
+  expect parse("{table_with_double}#A,C,2,5,\n") fails BadTable.commented_out(3)
+}
+
 test "two roads can join the same places" {
   expect parse("{header}1,A,B,5,all\n39,A,B,9,\n").size == 2
 }
