@@ -269,3 +269,25 @@ test "the plan is as enjoyable as a tour that's known to fit" (seed: u64) {
   (roads, day, total) = day_around_a_tour(seed)
   expect plan(roads, day).chosen.enjoyment() >= total
 }
+
+// Of the sights that could be the only stop: the booked ones, and then the highest rated.
+fn top_20(trip: Trip) -> List<Size> {
+  var ranked = List<(Bool, Int, Size)>()
+  for index, sight in trip.day.sights {
+    if trip.can_reach(index) and samples.fits(trip, [index]) {
+      ranked.push((sight.booked is none, -Int(sight.rating), index))
+    }
+  }
+
+  ranked.sorted().first_items(20).map(((_, _, index)) => index)
+}
+
+test "no plan from the top 20 sights is better, however many small ones are listed" {
+  set_time_limit(120s)
+  for seed in 0..20 {
+    (roads, day) = samples.town_and_country(u64(seed), 17 + seed)
+    trip = samples.trip_on(roads, day)
+    (most, _) = samples.best_possible(trip, [], top_20(trip))
+    expect (seed, max(most - plan(roads, day).chosen.enjoyment(), 0)) == (seed, 0)
+  }
+}

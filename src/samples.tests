@@ -127,6 +127,26 @@ pub fn booked_trip(seed: u64, sight_count: Size) -> (List<Road>, Day) {
   (roads, day)
 }
 
+// Many small sights fill the day in town, and four good ones are far away, so no small change leads
+// from one good plan to another. Two more are rated highest, and are out of reach.
+pub fn town_and_country(seed: u64, town_sights: Size) -> (List<Road>, Day) {
+  var rng = random.new(seed), roads = coast()
+  var sights = List.filled_by(town_sights, at => Sight { ..museum("Town", 30, 1), name: "T{at}" })
+  if rng.chance(0.3) { sights[0].booked = 540 }
+  for at in 0..4 {
+    from: Text = if at == 0 { "Beach" } else { "P{rng.below(at)}" }
+    roads.push(Road { name: "5", from, to: "P{at}", minutes: u16(rng.between(15, 70)) })
+    var sight = museum("P{at}", u16(30 * rng.between(2, 8)), u16(rng.choice([10, 10, 20]) else 10))
+    sight.outdoor = rng.chance(0.3)
+    if rng.chance(0.3) { sight.starts = random_times(5, edit rng) }
+    sights.push(sight)
+  }
+
+  sights.extend([museum("Hut", 5, 30), museum("Town", 541, 30)])
+  rng.shuffle(edit sights)
+  (roads, winter_day(sights))
+}
+
 // Has a test run on each kind of day.
 pub fn each_trip(seed: u64, sight_count: Size) -> (List<Road>, Day) {
   each(
@@ -258,6 +278,9 @@ pub fn nearest_next(roads: [Road], day: Day) -> List<Size> {
   }
 }
 
+// Sights that differ only in name can stand in for each other.
+fn are_twins(one: Sight, other: Sight) -> Bool { Sight { ..one, name: other.name } == other }
+
 // Tries every order that begins with these stops, and returns the best (enjoyment, -driving) of
 // those that have every booking. If none has, the enjoyment is -1.
 pub fn best_possible(trip: Trip, stops: [Size], sights: [Size]) -> (Int, Int) {
@@ -266,8 +289,10 @@ pub fn best_possible(trip: Trip, stops: [Size], sights: [Size]) -> (Int, Int) {
   for at in 1..points.size { driving += trip.drive(points[at - 1], points[at]) }
   var best = (stops.sum(stop => Int(trip.day.sights[stop].rating)), -driving)
   if not bookings_left(trip.day, stops).is_empty() { best = (-1, 0) }
-  for sight in sights {
-    if stops.has(sight) or not fits(trip, stops + [sight]) { continue }
+  left = sights.filter(sight => not stops.has(sight))
+  for at, sight in left {
+    if left[..at].any(tried => are_twins(trip.day.sights[tried], trip.day.sights[sight])) { continue }
+    if not fits(trip, stops + [sight]) { continue }
     found = best_possible(trip, stops + [sight], sights)
     if found > best { best = found }
   }
