@@ -23,19 +23,22 @@
     plan could keep them all.
 11. No visit falls outside its sight's opening hours or start times.
 12. A day without `open`, `starts` or `booked` gets the same answer as it did before there were such
-    fields, about as quickly, unless it asks to leave later.
+    fields, about as quickly, unless it asks to leave later or rule 16 calls for a better plan.
 13. Setting off later never costs me a stop, and never gets me to the lodging later.
 14. A day that doesn't ask to leave later gets the same answer as it did before it could, about as
-    quickly.
+    quickly, unless rule 16 calls for a better plan.
 15. I'm never sent down a closed road because of a column's heading, or a row that I commented out
     with `#`.
+16. With more than 20 sights within reach, there's no more enjoyable plan from just my top 20: the
+    booked ones, and then the highest rated, as listed on a tie. With more than 20 bookings, this
+    asks nothing.
 
 ## Other rules that a user would notice
 - A run plans one day, with one span of daylight.
 - Driving in the dark is allowed.
 - An indoor sight with no `open`, `starts` or `booked` may be visited at midnight.
-- The very best plan is needed only with up to 20 sights within reach. A sight is within reach if it
-  could be the only stop, whatever is booked, and booked sights count among the 20.
+- A sight is within reach if it could be the only stop, whatever is booked, and booked sights count
+  among the 20.
 - The day begins at `leave`, or with `leave_later` when the visitor sets off. Someone who reaches a
   sight early waits there, for its first possible start from their arrival on.
 - With `leave_later`, the visitor sets off later by the sum of the plan's waits, or else by the most

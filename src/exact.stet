@@ -1,6 +1,6 @@
-// Finds the most enjoyable tour there is, if few enough sights are within reach. Of all the orders
-// that visit one set of sights and end at the same one, it keeps only the one that ends soonest,
-// since whatever could follow the others could follow that.
+// Finds the most enjoyable tour there is of a shortlist of the sights within reach. Of all the
+// orders that visit one set of sights and end at the same one, it keeps only the one that ends
+// soonest, since whatever could follow the others could follow that.
 import ./tours { Tour, end_of_visit }
 import ./trips { Trip }
 
@@ -16,22 +16,31 @@ type Orders {
   ends: List<u16>,
 }
 
-// Returns none if no tour with every booking has more enjoyment than this, or if there are too many
-// sights to tell.
+// Of the sights that could be the only stop, takes the booked ones and then the highest rated, as
+// they're listed on a tie. Returns none if that would leave a booking out.
+fn shortlist(trip: Trip) -> List<Size>? {
+  listed = trip.day.sights
+  var sights = List<Size>()
+  for sight in 0..listed.size {
+    if trip.can_reach(sight) and Tour.of(trip, [sight]) is not none { sights.push(sight) }
+  }
+
+  sights.sort_by(sight => (not listed[sight].is_booked(), -Int(listed[sight].rating)))
+  sights.truncate(most_sights)
+  if sights.count(sight => listed[sight].is_booked()) < listed.count(sight => sight.is_booked()) {
+    return none
+  }
+
+  sights.sorted()
+}
+
+// Returns none if no tour of the shortlist with every booking has more enjoyment than this.
 pub fn best_above(trip: Trip, enjoyment: Int) -> Tour? {
   claim if result is some(tour) { tour.is_rated_for(trip) and tour.enjoyment > enjoyment }
 
-  var sights = List<Size>()
-  for sight in 0..trip.day.sights.size {
-    if trip.can_reach(sight) and Tour.of(trip, [sight]) is not none {
-      sights.push(sight)
-    } else if trip.day.sights[sight].is_booked() {
-      return none
-    }
-  }
-
+  sights = try shortlist(trip)
   ratings = sights.map(sight => Int(trip.day.sights[sight].rating))
-  if sights.size > most_sights or ratings.sum() <= enjoyment { return none }
+  if ratings.sum() <= enjoyment { return none }
 
   var booked = 0
   for member, sight in sights {

@@ -1,3 +1,4 @@
+import ./days { Sight }
 import ./samples { best_possible, coast, museum, each_trip, shuffled_sights, trip_on, winter_day }
 
 test "it does as well as trying every order" (seed: u64) {
@@ -10,8 +11,21 @@ test "it does as well as trying every order" (seed: u64) {
 }
 
 test "it takes up to 20 sights, not counting those that can't be visited at all" {
-  (count, most) = each<(Size, Int?)>((20, 2), (21, none))
-  sights =
-    List.filled(count, museum("Town", 200, 1)) + [museum("Hut", 5, 9), museum("Town", 541, 9)]
-  expect best_above(trip_on(coast(), winter_day(sights)), 0)?.enjoyment == most
+  sights = List.filled(each(20, 21), museum("Town", 200, 1))
+  trip = trip_on(coast(), winter_day([museum("Hut", 5, 9), museum("Town", 541, 9)] + sights))
+  expect shortlist(trip) == List.filled_by(20, at => Size(at + 2))
+  expect best_above(trip, 0)?.enjoyment == 2
+}
+
+test "the shortlist has the bookings, then the highest rated, then the first listed" {
+  booking = Sight { ..museum("Town", 10, 1), booked: 600 }
+  sights = List.filled(20, museum("Town", 10, 2)) + [booking, museum("Town", 10, 3)]
+  expect shortlist(trip_on(coast(), winter_day(sights)))
+    == List.filled_by(18, at => Size(at)) + [20, 21]
+}
+
+test "there's no shortlist for more than 20 bookings" {
+  count = each(20, 21)
+  sights = List.filled_by(count, at => Sight { ..museum("Town", 10, 1), booked: 600 + 10 * at })
+  expect (shortlist(trip_on(coast(), winter_day(sights))) is none) == (count > 20)
 }

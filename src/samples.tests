@@ -291,7 +291,10 @@ pub fn best_possible(trip: Trip, stops: [Size], sights: [Size]) -> (Int, Int) {
   if not bookings_left(trip.day, stops).is_empty() { best = (-1, 0) }
   left = sights.filter(sight => not stops.has(sight))
   for at, sight in left {
-    if left[..at].any(tried => are_twins(trip.day.sights[tried], trip.day.sights[sight])) { continue }
+    if left[..at].any(tried => are_twins(trip.day.sights[tried], trip.day.sights[sight])) {
+      continue
+    }
+
     if not fits(trip, stops + [sight]) { continue }
     found = best_possible(trip, stops + [sight], sights)
     if found > best { best = found }

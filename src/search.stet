@@ -1,6 +1,6 @@
 // Improves a tour by the visitor's ratings. Each round drops a few stops, reorders the rest to save
 // driving, and inserts sights until no more fit. The rounds can miss the best tour there is, so
-// exact.stet has the last word where it can. The first tour has to have every booking.
+// exact.stet has the last word on the top 20 sights. The first tour has to have every booking.
 import random
 import ./exact
 import ./tours { Tour }
@@ -19,7 +19,7 @@ pub fn best_tour(trip: Trip, first: Tour) -> Tour {
   found = improve(trip, first)
   best = exact.best_above(trip, found.enjoyment) else return found
 
-  // No round can add enjoyment now, but one may save driving.
+  // A round may still save driving, or add a sight from outside the top 20.
   improve(trip, best)
 }
 
