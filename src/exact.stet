@@ -1,6 +1,7 @@
 // Finds the most enjoyable tour there is of a shortlist of the sights within reach. Of all the
 // orders that visit one set of sights and end at the same one, it keeps only the one that ends
 // soonest, since whatever could follow the others could follow that.
+import arrays
 import ./tours { Tour, end_of_visit }
 import ./trips { Trip }
 
@@ -9,11 +10,14 @@ const most_sights = 20
 
 const no_order: u16 = 65535
 
-// A member is a position in `sights`, and a set has a bit for each member.
+// A member is a position in the shortlist, and a set has a bit for each member. A row has some
+// minutes for each member, and its size is fixed so that they're all worked on at once.
+type Row = [u16; most_sights]
+
 type Orders {
   sights: List<Size>,
   // For each set and each member, when that member's visit ends if it's the last.
-  ends: List<u16>,
+  ends: List<Row>,
 }
 
 // Of the sights that could be the only stop, takes the booked ones and then the highest rated, as
@@ -51,7 +55,7 @@ pub fn best_above(trip: Trip, enjoyment: Int) -> Tour? {
   var best: (Int, Int)? = none, highest = enjoyment
   for set in 1..1 << sights.size {
     if (set & booked) != booked { continue }
-    last = orders.ends_for(set).find_where(end => end != no_order) else continue
+    last = orders.ends[set].find_where(end => end != no_order) else continue
     var total = 0
     for member, rating in ratings {
       if has_member(set, member) { total += rating }
@@ -74,33 +78,43 @@ pub fn best_above(trip: Trip, enjoyment: Int) -> Tour? {
 fn has_member(set: Int, member: Int) -> Bool { (set & (1 << member)) != 0 }
 
 // Returns when a visit that's added to the end of a tour would end, or none if it doesn't fit.
-fn end_of_next(trip: Trip, here: Size, now: Int, sight: Size) -> u16? {
-  end = try end_of_visit(trip, sight, now + trip.drive(here, sight))
+fn end_of_last(trip: Trip, sight: Size, arrival: Int) -> u16? {
+  end = try end_of_visit(trip, sight, arrival)
   if end + trip.drive(sight, trip.lodging()) > trip.day.arrive_by { none } else { u16(end) }
 }
 
-fn Orders.of(trip: Trip, sights: [Size]) -> Orders {
-  var orders = Orders { sights, ends: List.filled(sights.size << sights.size, no_order) }
-  orders.extend(trip, 0, trip.start(), trip.day.leave)
+fn drives_from(trip: Trip, here: Size, sights: [Size]) -> Row {
+  var drives: Row = [0; most_sights]
+  for member, sight in sights { drives[member] = u16(trip.drive(here, sight)) }
+  drives
+}
+
+simd fn Orders.of(trip: Trip, sights: [Size]) -> Orders {
+  drives = sights.map(sight => drives_from(trip, sight, sights))
+  var orders = Orders { sights, ends: List.filled(1 << sights.size, [no_order; most_sights]) }
+  first_drives = drives_from(trip, trip.start(), sights)
+  orders.extend(trip, 0, arrays.map(first_drives, drive => u16(trip.day.leave) + drive))
   for set in 1..1 << sights.size {
-    for last, here in sights {
-      now = orders.ends_for(set)[last]
-      if now != no_order { orders.extend(trip, set, here, now) }
+    ends = orders.ends[set]
+    if ends == [no_order; most_sights] { continue }
+    var arrivals = [no_order; most_sights]
+    for last, onward in drives {
+      for next in 0..most_sights {
+        arrivals[next] = min(arrivals[next], ends[last].saturating_add(onward[next]))
+      }
     }
+
+    orders.extend(trip, set, arrivals)
   }
 
   orders
 }
 
-fn Orders.ends_for(self, set: Int) -> [u16] { @ends[set * @sights.size..(set + 1) * @sights.size] }
-
-// Tries each other sight after an order of this set.
-fn Orders.extend(edit self, trip: Trip, set: Int, here: Size, now: Int) {
-  for next in 0..@sights.size {
+// Tries each other sight after this set, from the soonest that any of its orders could get there.
+fn Orders.extend(edit self, trip: Trip, set: Int, arrivals: Row) {
+  for next, sight in @sights {
     if has_member(set, next) { continue }
-    end = end_of_next(trip, here, now, @sights[next]) else continue
-    edit soonest = @ends[(set | (1 << next)) * @sights.size + next]
-    soonest = min(soonest, end)
+    @ends[set | (1 << next)][next] = end_of_last(trip, sight, arrivals[next]) else continue
   }
 }
 
@@ -108,9 +122,10 @@ fn Orders.extend(edit self, trip: Trip, set: Int, here: Size, now: Int) {
 fn Orders.stops(self, trip: Trip, set: Int, last: Int) -> List<Size> {
   earlier = set ^ (1 << last)
   if earlier == 0 { return [@sights[last]] }
-  for before, now in @ends_for(earlier) {
-    if now != no_order
-        and end_of_next(trip, @sights[before], now, @sights[last]) == @ends_for(set)[last] {
+  for before, now in @ends[earlier] {
+    if now == no_order { continue }
+    arrival = now + trip.drive(@sights[before], @sights[last])
+    if end_of_last(trip, @sights[last], arrival) == @ends[set][last] {
       return @stops(trip, earlier, before) + [@sights[last]]
     }
   }
