@@ -854,3 +854,16 @@ test "a booking is among the top 20, though it's rated lowest and listed last" {
   expect says_enjoyment("31 (Breakfast, Reynisfjara, Skógafoss)\n")
   expect Stdout.out.contains("\n17:54        At the lodging")
 }
+
+test "of two tours that are rated the same, the nearer is chosen, whichever is listed first" {
+  ice_cave =
+    `{"name": "Katla ice cave", "place": "Vík", "minutes": 240, "rating": 20, "outdoor": false}`
+  jeep = `
+    {"name": "Super jeep tour", "place": "Hvolsvöllur", "minutes": 390, "rating": 20,
+     "outdoor": false}
+    `
+  tours = each("{ice_cave},{jeep}", "{jeep},{ice_cave}")
+  expect run_on(example_roads, reykjavik_day("19:00", each(18, 19), tours)) == 0
+  expect says_enjoyment("20 (Super jeep tour)\n")
+  expect Stdout.out.contains("\n18:44        At the lodging")
+}
