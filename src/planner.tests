@@ -145,20 +145,26 @@ test "there's a plan whenever the lodging can be reached on time" (seed: u64) {
   }
 }
 
+// Is greater for a better plan, as `best_possible` is.
+fn merit(plan: Itinerary) -> (Int, Int) {
+  drives = plan.steps.filter(step => step.action is :drive(_))
+  (plan.enjoyment(), -drives.sum(step => step.end - step.start))
+}
+
 test "there's a plan just if some order keeps every booking, and it's the best of those" (
   seed: u64,
 ) {
   (roads, day) = samples.each_trip(seed, 7)
   trip = samples.trip_on(roads, day)
   if not trip.can_reach(trip.lodging()) or not samples.fits(trip, []) { return }
-  (most, _) = samples.best_possible(trip, [], samples.shuffled_sights(trip, seed))
-  if most < 0 {
+  best = samples.best_possible(trip, [], samples.shuffled_sights(trip, seed))
+  if best.0 < 0 {
     expect plan(roads, day) fails NoPlan.booking(_)
     return
   }
 
   made = plan(roads, day)
-  expect made.chosen.enjoyment() == most
+  expect merit(made.chosen) == best
   expect made.nearest_next.stops() == samples.nearest_next(roads, day)
 }
 
@@ -284,10 +290,10 @@ fn top_20(trip: Trip) -> List<Size> {
 
 test "no plan from the top 20 sights is better, however many small ones are listed" {
   set_time_limit(120s)
-  for seed in 0..20 {
-    (roads, day) = samples.town_and_country(u64(seed), 17 + seed)
+  for seed in 0..40 {
+    (roads, day) = samples.town_and_country(u64(seed), if seed < 20 { 17 + seed } else { 16 })
     trip = samples.trip_on(roads, day)
-    (most, _) = samples.best_possible(trip, [], top_20(trip))
-    expect (seed, max(most - plan(roads, day).chosen.enjoyment(), 0)) == (seed, 0)
+    best = samples.best_possible(trip, [], top_20(trip))
+    expect (seed, merit(plan(roads, day).chosen)) >= (seed, best)
   }
 }
