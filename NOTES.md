@@ -23,15 +23,17 @@
     plan could keep them all.
 11. No visit falls outside its sight's opening hours or start times.
 12. A day without `open`, `starts` or `booked` gets the same answer as it did before there were such
-    fields, about as quickly, unless it asks to leave later or rule 16 calls for a better plan.
+    fields, about as quickly, unless it asks to leave later. This gives way only to a better plan,
+    and the time that it takes to look for one.
 13. Setting off later never costs me a stop, and never gets me to the lodging later.
 14. A day that doesn't ask to leave later gets the same answer as it did before it could, about as
-    quickly, unless rule 16 calls for a better plan.
+    quickly. This gives way as rule 12 does.
 15. I'm never sent down a closed road because of a column's heading, or a row that I commented out
     with `#`.
-16. With more than 20 sights within reach, there's no more enjoyable plan from just my top 20: the
-    booked ones, and then the highest rated, as listed on a tie. With more than 20 bookings, this
-    asks nothing.
+16. With up to 20 sights within reach, there's no better plan than mine. One plan is better than
+    another if it has more enjoyment, or as much with less driving.
+17. With more, there's no better plan from just my top 20: the booked ones, and then the highest
+    rated, as listed on a tie. With more than 20 bookings, this asks nothing.
 
 ## Other rules that a user would notice
 - A run plans one day, with one span of daylight.
@@ -50,8 +52,8 @@
   NAME starts` if the sight has `starts` or `booked`, and else `Wait until NAME opens`.
 - A visit may begin exactly at sunrise and end exactly at sunset, and the lodging may be reached
   exactly at `arrive_by`. No margin is added.
-- Of two plans with the same enjoyment, the search prefers the one with less driving. The same
-  files always give the same plan.
+- The same files always give the same plan.
+- An ordinary day of up to 80 sights takes a second or so at most, and the hardest day of 20 under ten.
 - The old planner takes the nearest sight that still fits the day, however long it has to wait there.
   A sight fits only if every booking not yet visited, and then the lodging, can be kept after it.
   When two are equally near, it takes the one that's listed first.

@@ -137,6 +137,15 @@ no `Set off` line. Both totals, the old planner's stops, the obstacles and the r
 are still worked out from `leave`. `false` and `null` are the same as leaving the field out, and any
 other value is a mistake.
 
+**How good the plan is.** One plan is *better* than another if it has more enjoyment, or as much with
+less driving. A sight is *within reach* if it could be the only stop. With up to 20 sights within
+reach, there's no better plan than the one that's printed.
+
+With more, the plan is at least as good as the best one from the *top 20* of them: the booked ones,
+and then the highest rated, as listed on a tie. It may use any sight on the list, but a better plan
+may still be missed, even one that only adds a sight by reordering the others. With more than 20
+bookings, nothing is promised but that it's as enjoyable as the old planner's.
+
 **Two names are alike** if they're the same once case and accents are ignored (ö is o), and þ is
 read as th, ð as d and æ as ae. Two sights with names that are alike are refused, as are two rows
 for one stretch and two spellings of one place in the table. Any other spelling is another name, so
@@ -200,7 +209,8 @@ code 101 and print no plan.
 
 **Only tested.**
 - Reading the two files. That includes which names are alike, matching names however they're typed,
-  and refusing a sight that's listed twice, a closure in the wrong column or times out of order.
+  and refusing a sight that's listed twice, a closure in the wrong column, a row that's commented
+  out or times out of order.
 - The printed words and line numbers, and the exit codes.
 - That the old planner's stops follow the nearest-next rule. They're compared with a plain model on
   drawn days, but a run only checks that they can be followed.
@@ -210,8 +220,7 @@ code 101 and print no plan.
   for no plan, or when the lodging is reached. Drawn days are run both ways, and their delays are
   compared with a plain model that adds up the waits.
 - That opening any one of the blamed roads, and those beyond it, would give a way to the sight.
-- How good the plan is. If at most 20 sights could each be visited as the only stop, an exact search
-  finds the highest total there is with every booking. It's compared with trying every order on
-  drawn days of eight sights, with and without times, and with a tour that's known to fit on days of
-  up to 16 without times. With more than 20, a better plan may be missed, even one that only adds a
-  sight by reordering the others.
+- That there's no better plan, or none from the top 20. An exact search finds the highest total, and
+  then the least driving for it. It's compared with trying every order on drawn days of up to eight
+  sights, with and without times, and on days of up to 40 where all but a few are the same kind of
+  town sight. Its total is also compared with a tour that's known to fit, on days of up to 16.

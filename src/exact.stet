@@ -1,11 +1,14 @@
-// Finds the most enjoyable tour there is of a shortlist of the sights within reach. Of all the
-// orders that visit one set of sights and end at the same one, it keeps only the one that ends
-// soonest, since whatever could follow the others could follow that.
+// Finds the best tour there is of a shortlist of the sights within reach. This file finds the most
+// enjoyment, and endings.stet the least driving for it. Of all the orders that visit one set of
+// sights and end at the same one, only the one that ends soonest matters for enjoyment, since
+// whatever could follow the others could follow that.
+part endings
+
 import arrays
-import ./tours { Tour, end_of_visit }
+import ./tours { Tour }
 import ./trips { Trip }
 
-// Each sight more doubles the time and the memory, which is 40 MB for these.
+// Each sight more doubles the time and the memory, which is 80 MB for these.
 const most_sights = 20
 
 const no_order: u16 = 65535
@@ -14,10 +17,20 @@ const no_order: u16 = 65535
 // minutes for each member, and its size is fixed so that they're all worked on at once.
 type Row = [u16; most_sights]
 
-type Orders {
+// What's known of the orders of one set, by the member that's last. Each visit ends no sooner than
+// `ends`, as it does in one of them. None has less driving than `driving`, but maybe all have more.
+data Bounds { ends: Row, driving: Row }
+
+const no_orders = Bounds { ends: [no_order; most_sights], driving: [no_order; most_sights] }
+
+pub type Orders {
   sights: List<Size>,
-  // For each set and each member, when that member's visit ends if it's the last.
-  ends: List<Row>,
+  ratings: List<Int>,
+  booked: Int,
+  drives: List<Row>,
+  // The latest arrival that leaves time for the visit and the drive to the lodging.
+  latest: Row,
+  by_set: List<Bounds>,
 }
 
 // Of the sights that could be the only stop, takes the booked ones and then the highest rated, as
@@ -38,94 +51,120 @@ fn shortlist(trip: Trip) -> List<Size>? {
   sights.sorted()
 }
 
-// Returns none if no tour of the shortlist with every booking has more enjoyment than this.
-pub fn best_above(trip: Trip, enjoyment: Int) -> Tour? {
-  claim if result is some(tour) { tour.is_rated_for(trip) and tour.enjoyment > enjoyment }
-
+// Returns none if there's no shortlist, or all of it together has less enjoyment than this.
+pub fn Orders.of(trip: Trip, enjoyment: Int) -> Orders? {
   sights = try shortlist(trip)
   ratings = sights.map(sight => Int(trip.day.sights[sight].rating))
-  if ratings.sum() <= enjoyment { return none }
+  if ratings.sum() < enjoyment { return none }
 
   var booked = 0
   for member, sight in sights {
     if trip.day.sights[sight].is_booked() { booked |= 1 << member }
   }
 
-  orders = Orders.of(trip, sights)
-  var best: (Int, Int)? = none, highest = enjoyment
-  for set in 1..1 << sights.size {
-    if (set & booked) != booked { continue }
-    last = orders.ends[set].find_where(end => end != no_order) else continue
-    var total = 0
-    for member, rating in ratings {
-      if has_member(set, member) { total += rating }
+  var orders = Orders {
+    sights,
+    ratings,
+    booked,
+    drives: sights.map(here => row_of(sights, sight => trip.drive(here, sight))),
+    latest: row_of(sights, sight => {
+      trip.latest_arrival(sight, trip.day.arrive_by - trip.drive(sight, trip.lodging()))
+    }),
+    by_set: List.filled(1 << sights.size, no_orders),
+  }
+
+  orders.fill(trip)
+  orders
+}
+
+fn row_of(sights: [Size], minutes: fn(Size) -> Int) -> Row {
+  var row: Row = [0; most_sights]
+  for member, sight in sights { row[member] = u16(minutes(sight)) }
+  row
+}
+
+fn has_member(set: Int, member: Int) -> Bool { (set & (1 << member)) != 0 }
+
+simd fn Orders.fill(edit self, trip: Trip) {
+  first_drives = row_of(@sights, sight => trip.drive(trip.start(), sight))
+  @extend(trip, 0, arrays.map(first_drives, drive => u16(trip.day.leave) + drive), first_drives)
+  latest = @latest
+  for set in 1..@by_set.size {
+    bounds = @by_set[set]
+    if bounds.ends == no_orders.ends { continue }
+
+    // The sums saturate, so that what follows no_order is no_order.
+    var arrivals = no_orders.ends, driving = no_orders.driving
+    for last, drives in @drives {
+      for next in 0..most_sights {
+        arrival = bounds.ends[last].saturating_add(drives[next])
+        driven = bounds.driving[last].saturating_add(drives[next])
+        arrivals[next] = min(arrivals[next], arrival)
+        driving[next] = min(driving[next], if arrival <= latest[next] { driven } else { no_order })
+      }
     }
 
-    if total > highest {
-      best = (set, last)
+    @extend(trip, set, arrivals, driving)
+  }
+}
+
+// Tries each other sight after this set, from the soonest that any of its orders could get there.
+fn Orders.extend(edit self, trip: Trip, set: Int, arrivals: Row, driving: Row) {
+  for next in 0..@sights.size {
+    if has_member(set, next) { continue }
+    end = @end_of_visit(trip, next, arrivals[next]) else continue
+    edit bounds = @by_set[set | (1 << next)]
+    bounds.ends[next] = end
+    bounds.driving[next] = driving[next]
+  }
+}
+
+// Returns when a visit that's added to the end of a tour would end, or none if it doesn't fit.
+fn Orders.end_of_visit(self, trip: Trip, member: Int, arrival: Int) -> u16? {
+  if arrival > @latest[member] { return none }
+  u16(trip.visit_start(@sights[member], arrival) + trip.day.sights[@sights[member]].minutes)
+}
+
+// Returns none unless the set has every booking, and fits the day in some order.
+fn Orders.enjoyment_of(self, set: Int) -> Int? {
+  if (set & @booked) != @booked or @by_set[set].ends == no_orders.ends { return none }
+  var total = 0
+  for member, rating in @ratings {
+    if has_member(set, member) { total += rating }
+  }
+
+  total
+}
+
+// Returns none if no tour of the shortlist with every booking has more enjoyment than this.
+pub fn Orders.best_above(self, trip: Trip, enjoyment: Int) -> Tour? {
+  claim if result is some(tour) { tour.is_rated_for(trip) and tour.enjoyment > enjoyment }
+
+  var best: Int? = none, highest = enjoyment
+  for set in 1..@by_set.size {
+    if @enjoyment_of(set) is some(total) and total > highest {
+      best = set
       highest = total
     }
   }
 
-  (set, last) = try best
-  if Tour.of(trip, orders.stops(trip, set, last)) is some(tour) and tour.enjoyment == highest {
+  set = try best
+  if @by_set[set].ends.find_where(end => end != no_order) is some(last)
+      and Tour.of(trip, @stops(trip, set, last)) is some(tour)
+      and tour.enjoyment == highest {
     return tour
   }
 
   panic("each order that's kept fits the day")
 }
 
-fn has_member(set: Int, member: Int) -> Bool { (set & (1 << member)) != 0 }
-
-// Returns when a visit that's added to the end of a tour would end, or none if it doesn't fit.
-fn end_of_last(trip: Trip, sight: Size, arrival: Int) -> u16? {
-  end = try end_of_visit(trip, sight, arrival)
-  if end + trip.drive(sight, trip.lodging()) > trip.day.arrive_by { none } else { u16(end) }
-}
-
-fn drives_from(trip: Trip, here: Size, sights: [Size]) -> Row {
-  var drives: Row = [0; most_sights]
-  for member, sight in sights { drives[member] = u16(trip.drive(here, sight)) }
-  drives
-}
-
-simd fn Orders.of(trip: Trip, sights: [Size]) -> Orders {
-  drives = sights.map(sight => drives_from(trip, sight, sights))
-  var orders = Orders { sights, ends: List.filled(1 << sights.size, [no_order; most_sights]) }
-  first_drives = drives_from(trip, trip.start(), sights)
-  orders.extend(trip, 0, arrays.map(first_drives, drive => u16(trip.day.leave) + drive))
-  for set in 1..1 << sights.size {
-    ends = orders.ends[set]
-    if ends == [no_order; most_sights] { continue }
-    var arrivals = [no_order; most_sights]
-    for last, onward in drives {
-      for next in 0..most_sights {
-        arrivals[next] = min(arrivals[next], ends[last].saturating_add(onward[next]))
-      }
-    }
-
-    orders.extend(trip, set, arrivals)
-  }
-
-  orders
-}
-
-// Tries each other sight after this set, from the soonest that any of its orders could get there.
-fn Orders.extend(edit self, trip: Trip, set: Int, arrivals: Row) {
-  for next, sight in @sights {
-    if has_member(set, next) { continue }
-    @ends[set | (1 << next)][next] = end_of_last(trip, sight, arrivals[next]) else continue
-  }
-}
-
-// Returns the order that was kept for this set and last member.
+// Returns the order that ends soonest, for this set and last member.
 fn Orders.stops(self, trip: Trip, set: Int, last: Int) -> List<Size> {
   earlier = set ^ (1 << last)
   if earlier == 0 { return [@sights[last]] }
-  for before, now in @ends[earlier] {
-    if now == no_order { continue }
-    arrival = now + trip.drive(@sights[before], @sights[last])
-    if end_of_last(trip, @sights[last], arrival) == @ends[set][last] {
+  for before, now in @by_set[earlier].ends {
+    if now != no_order
+        and @end_of_visit(trip, last, now + @drives[before][last]) == @by_set[set].ends[last] {
       return @stops(trip, earlier, before) + [@sights[last]]
     }
   }

@@ -14,18 +14,21 @@ const acceptable_percent = 85
 
 pub fn best_tour(trip: Trip, first: Tour) -> Tour {
   proved require first.is_rated_for(trip)
-  claim result.is_rated_for(trip) and result.enjoyment >= first.enjoyment
+  claim result.is_rated_for(trip) and not is_better(first, result)
 
-  found = improve(trip, first)
-  best = exact.best_above(trip, found.enjoyment) else return found
+  var best = improve(trip, first)
+  orders = exact.Orders.of(trip, best.enjoyment) else return best
 
-  // A round may still save driving, or add a sight from outside the top 20.
-  improve(trip, best)
+  // After each exact step, the rounds may save driving, or add a sight from outside the top 20. The
+  // less driving there is to beat, the quicker the second step is.
+  if orders.best_above(trip, best.enjoyment) is some(richer) { best = improve(trip, richer) }
+  if orders.shortest_like(trip, best) is some(shorter) { best = improve(trip, shorter) }
+  best
 }
 
 fn improve(trip: Trip, first: Tour) -> Tour {
   proved require first.is_rated_for(trip)
-  claim result.is_rated_for(trip) and result.enjoyment >= first.enjoyment
+  claim result.is_rated_for(trip) and not is_better(first, result)
 
   // The seed is fixed, so that the same request always gets the same plan.
   var rng = random.new(1)
@@ -68,7 +71,7 @@ fn with_stops_dropped(trip: Trip, tour: Tour, edit rng: random.Rng) -> Tour {
 // Inserts and reorders until neither helps.
 fn filled(trip: Trip, first: Tour, edit rng: random.Rng) -> Tour {
   proved require first.is_rated_for(trip)
-  claim result.is_rated_for(trip) and result.enjoyment >= first.enjoyment
+  claim result.is_rated_for(trip) and not is_better(first, result)
 
   // Starting with any sight at all lets the search reach a group of them that's far away.
   var tour = first, pick = if rng.chance(0.5) { Pick.at_random } else { Pick.by_value }
