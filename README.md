@@ -152,11 +152,12 @@ for one stretch and two spellings of one place in the table. Any other spelling 
 `Lava Centre` and `Lava Center` are two sights, and both count. A start, a lodging or a sight's
 place has to be spelled as it is in the table, with its case and accents.
 
-A day with 30 sights takes about 0.1 s, and one with 500 sights on 4,900 roads about 3 s. The
-slowest day for the exact search, where 19 of 20 sights fit, takes about 2 s and 45 MB. Checking the
-closures adds about 0.3 s for a road of 5,000 one-minute stretches that are all closed. Opening
-hours, start times and `leave_later` add little. Bookings do only if there are very many: a day with
-20 takes about 0.3 s, one with 100 about 10 s, and one with 300 about five minutes.
+An ordinary day of up to 80 sights takes under a second and up to 110 MB, and one with 500 sights on
+4,900 roads about 3 s. The slowest day of 20 that we could build for the exact search takes about 4 s
+and 300 MB. Checking the closures adds about 0.3 s for a road of 5,000 one-minute stretches that are
+all closed, and `leave_later` adds little. Bookings add time only if there are very many: a day with
+20 takes about 0.3 s, one with 100 about 10 s, and one with 300 about five minutes. As many stops
+with one start time or one narrow span each can be as slow.
 
 ## What you can rely on
 The proofs are about the road table and the day as they were read, and they stop at the plan, before
