@@ -4,7 +4,6 @@
 // whatever could follow the others could follow that.
 part endings
 
-import arrays
 import ./tours { Tour }
 import ./trips { Trip }
 
@@ -87,7 +86,8 @@ fn has_member(set: Int, member: Int) -> Bool { (set & (1 << member)) != 0 }
 
 simd fn Orders.fill(edit self, trip: Trip) {
   first_drives = row_of(@sights, sight => trip.drive(trip.start(), sight))
-  @extend(trip, 0, arrays.map(first_drives, drive => u16(trip.day.leave) + drive), first_drives)
+  first_arrivals = row_of(@sights, sight => trip.day.leave + trip.drive(trip.start(), sight))
+  @extend(trip, 0, first_arrivals, first_drives)
   latest = @latest
   for set in 1..@by_set.size {
     bounds = @by_set[set]
