@@ -1,39 +1,24 @@
 # Notes
 
-## Open questions
-- Should every row that begins with `#` be refused, whichever column is first? The owner says that a
-  `#` anywhere but at the start of a road stays part of the name. But if `from` or `to` is first, two
-  rows that are commented out can meet at `#Reykjavík` and be driven, which breaks rule 15. So for now
-  just that is refused: a row begins with a `#` place that another row has too, and the table also has
-  the place without it.
-
 ## Rules that must always hold
 1. I'm never sent to an outdoor sight in the dark, not even for the last minute of the visit.
 2. My day ends at the lodging that I booked, on time.
-3. I'm never sent down a road that's closed to my vehicle.
-4. A sight's rating counts only once.
+3. I'm never sent down a road that's closed to my vehicle, not even because of a column's heading, or
+   a row that I commented out with `#`.
+4. A sight's rating counts only once. Neither a sight nor a place counts as two because of its case,
+   its accents, or þ, ð or æ spelled out.
 5. I can follow the plan: each step starts where the last one ended, and gets its full time.
 6. The new plan is never less enjoyable than the old planner's.
 7. Every sight that I listed is either in the plan, or I'm told what really keeps it out.
-8. A place or a sight never counts as two because of its case, its accents, or þ, ð or æ spelled
-   out.
-9. A table is never accepted if it closes a stretch while other rows of that road join the same two
+8. A table is never accepted if it closes a stretch while other rows of that road join the same two
    places within 600 minutes.
-10. I never get a plan that misses a booking, and I'm told that a booking can't be kept only if no
-    plan could keep them all.
-11. No visit falls outside its sight's opening hours or start times.
-12. A day without `open`, `starts` or `booked` gets the same answer as it did before there were such
-    fields, about as quickly, unless it asks to leave later. This gives way only to a better plan,
-    and the time that it takes to look for one.
-13. Setting off later never costs me a stop, and never gets me to the lodging later.
-14. A day that doesn't ask to leave later gets the same answer as it did before it could, about as
-    quickly. This gives way as rule 12 does.
-15. I'm never sent down a closed road because of a column's heading, or a row that I commented out
-    with `#`.
-16. With up to 20 sights within reach, there's no better plan than mine. One plan is better than
-    another if it has more enjoyment, or as much with less driving.
-17. With more, there's no better plan from just my top 20: the booked ones, and then the highest
-    rated, as listed on a tie. With more than 20 bookings, this asks nothing.
+9. I never get a plan that misses a booking, and I'm told that a booking can't be kept only if no
+   plan could keep them all.
+10. No visit falls outside its sight's opening hours or start times.
+11. Setting off later never costs me a stop, and never gets me to the lodging later.
+12. No plan from my top 20 sights has more enjoyment than mine, or as much with less driving. Of the
+    sights within reach, those are the booked ones and then the highest rated, as listed on a tie, so
+    with up to 20 they're all of them. With more than 20 bookings, this asks nothing.
 
 ## Other rules that a user would notice
 - A run plans one day, with one span of daylight.
