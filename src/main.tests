@@ -31,9 +31,51 @@ test "the example's plan is printed" {
   expect Stdout.out == example_plan.utf8_lossy()
 }
 
+test "a midsummer day runs past midnight, and a 4x4 may take a highland road" {
+  day = `
+    {"vehicle": "4x4", "start": "Geysir", "leave": "20:30", "lodging": "Flúðir",
+     "arrive_by": "26:30", "sunrise": "02:55", "sunset": "24:04", "sights": [
+      {"name": "Kerlingarfjöll", "place": "Kerlingarfjöll", "minutes": 70, "rating": 8,
+       "outdoor": true},
+      {"name": "Gullfoss", "place": "Gullfoss", "minutes": 44, "rating": 9, "outdoor": true},
+      {"name": "Puffin lookout", "place": "Stórhöfði", "minutes": 30, "rating": 7, "outdoor": true},
+      {"name": "Brúarfoss", "place": "Brúarfoss", "minutes": 60, "rating": 6, "outdoor": true}
+    ]}
+    `
+  expect run_on(concat([example_roads, "22,Heimaey,Stórhöfði,10,\n"]), day) == 0
+  expect Stdout.out == """
+    From Geysir to Flúðir by 4x4, with daylight from 02:55 to 24:04
+
+    20:30-20:40  Drive road 35 to Gullfoss
+    20:40-21:24  Visit Gullfoss (outdoors, rated 9)
+    21:24-22:54  Drive road F35 to Kerlingarfjöll
+    22:54-24:04  Visit Kerlingarfjöll (outdoors, rated 8)
+    24:04-25:34  Drive road F35 to Gullfoss
+    25:34-26:04  Drive road 30 to Flúðir
+    26:04        At the lodging in Flúðir, due by 26:30
+
+    Enjoyment with this plan: 17 (Gullfoss, Kerlingarfjöll)
+    With the old nearest-next planner: 17 (Gullfoss, Kerlingarfjöll)
+
+    Left out:
+    - Puffin lookout (rated 7): no road in the table leads there from Geysir.
+    - Brúarfoss (rated 6): Brúarfoss isn't in the road table.
+
+    """
+}
+
 test "a lodging that's cut off means no plan" {
   expect run_example(`"Hella"`, `"Kerlingarfjöll"`) == 1
   expect only_says("no road that's open to a car leads from Reykjavík to Kerlingarfjöll")
+}
+
+test "the message for a lodging that's cut off names the vehicle" {
+  day = `
+    {"vehicle": "camper", "start": "Reykjavík", "leave": "09:30", "lodging": "Kerlingarfjöll",
+     "arrive_by": "19:00", "sunrise": "11:10", "sunset": "15:55", "sights": []}
+    `
+  expect run_on(example_roads, day) == 1
+  expect only_says("no road that's open to a camper leads from Reykjavík to Kerlingarfjöll")
 }
 
 test "a lodging that's too far means no plan" {
@@ -323,6 +365,20 @@ test "a stretch of the Ring Road can be closed, and another road leads round it"
   expect not Stdout.out.contains("Drive road 1 ")
 }
 
+test "a later row's mistake is reported ahead of an overlap" {
+  road_table = """
+    road,from,to,minutes,closed_to
+    1,Reykjavík,Selfoss,55,all
+    1,Reykjavík,Hveragerði,40,
+    1,Hveragerði,Selfoss,15,
+    1,Selfoss,Hella,30,truck
+    """
+  expect run_on(road_table, example_day) == 2
+  expect only_says(
+    `roads.csv: line 5: closed_to has "truck", which isn't car, 4x4, camper, bus or all`
+  )
+}
+
 test "a loop with no closure is accepted" {
   expect run_on(concat([example_roads, "1,Hvolsvöllur,Vík,70,\n"]), example_day) == 0
 }
@@ -366,6 +422,36 @@ test "a plan waits for opening hours and tours" {
 
     Left out:
     - Reynisfjara (rated 3): with the other stops in the same order, at best, after Skógar Museum, it would end 10 min after sunset.
+
+    """
+}
+
+test "a plan waits for a tour, if using the wait would take more driving" {
+  day = `
+    {"vehicle": "bus", "start": "Selfoss", "leave": "09:00", "lodging": "Vík",
+     "arrive_by": "16:00", "sunrise": "11:10", "sunset": "15:55", "sights": [
+      {"name": "Lava Centre", "place": "Hvolsvöllur", "minutes": 60, "rating": 5, "outdoor": false,
+       "open": ["09:00-17:00"]},
+      {"name": "Caves of Hella", "place": "Hella", "minutes": 60, "rating": 5, "outdoor": false,
+       "starts": ["11:00"]}
+    ]}
+    `
+  expect run_on(example_roads, day) == 0
+  expect Stdout.out == """
+    From Selfoss to Vík by bus, with daylight from 11:10 to 15:55
+
+    09:00-09:30  Drive road 1 to Hella
+    09:30-11:00  Wait until Caves of Hella starts
+    11:00-12:00  Visit Caves of Hella (indoors, rated 5)
+    12:00-12:12  Drive road 1 to Hvolsvöllur
+    12:12-13:12  Visit Lava Centre (indoors, rated 5)
+    13:12-13:32  Drive road 1 to Seljalandsfoss
+    13:32-13:57  Drive road 1 to Skógafoss
+    13:57-14:27  Drive road 1 to Vík
+    14:27        At the lodging in Vík, due by 16:00
+
+    Enjoyment with this plan: 10 (Caves of Hella, Lava Centre)
+    With the old nearest-next planner: 10 (Caves of Hella, Lava Centre)
 
     """
 }
@@ -564,6 +650,35 @@ test "a booking behind a closed road means no plan" {
     "the booking for Kerlingarfjöll at 13:00 can't be kept: every way there is closed to a car: "
       + "road F35 between Gullfoss and Kerlingarfjöll"
   )
+}
+
+test "a booking behind a closed road is named after an earlier one that can be kept" {
+  day = `
+    {"vehicle": "car", "start": "Reykjavík", "leave": "09:30", "lodging": "Hella",
+     "arrive_by": "19:00", "sunrise": "11:10", "sunset": "15:55", "sights": [
+      {"name": "Hot spring walk", "place": "Kerlingarfjöll", "minutes": 60, "rating": 8,
+       "outdoor": true, "booked": "13:00"},
+      {"name": "Fontana", "place": "Laugarvatn", "minutes": 75, "rating": 4, "outdoor": false,
+       "booked": "11:00"}
+    ]}
+    `
+  expect run_on(example_roads, day) == 1
+  expect only_says(
+    "the booking for Hot spring walk at 13:00 can't be kept: every way there is closed to a car: "
+      + "road F35 between Gullfoss and Kerlingarfjöll"
+  )
+}
+
+test "a lodging that's too far is reported ahead of a booking" {
+  day = `
+    {"vehicle": "car", "start": "Reykjavík", "leave": "09:30", "lodging": "Hella",
+     "arrive_by": "10:54", "sunrise": "11:10", "sunset": "15:55", "sights": [
+      {"name": "Fontana", "place": "Laugarvatn", "minutes": 75, "rating": 4, "outdoor": false,
+       "booked": "09:00"}
+    ]}
+    `
+  expect run_on(example_roads, day) == 1
+  expect only_says("even with no stops, you would reach Hella 1 min after 10:54")
 }
 
 fn run_with_leave_later(value: Str) -> u8 {
@@ -792,6 +907,43 @@ test "a # later in a road's name is part of it" {
 
     09:30-10:15  Drive road Route #36 to Þingvellir
     10:15        At the lodging in Þingvellir, due by 19:00
+
+    Enjoyment with this plan: 0 (no stops)
+    With the old nearest-next planner: 0 (no stops)
+
+    """
+}
+
+const day_to_reykholt = `
+  {"vehicle": "car", "start": "Selfoss", "leave": "09:30", "lodging": "Reykholt",
+   "arrive_by": "19:00", "sunrise": "11:10", "sunset": "15:55", "sights": []}
+  `
+
+test "rows that are commented out aren't driven when a place is the first column" {
+  road_table = """
+    from,to,road,minutes,closed_to
+    Kerið,Selfoss,35,15,all
+    Kerið,Reykholt,35,25,all
+    #Kerið,Selfoss,35,15,
+    #Kerið,Reykholt,35,25,
+    """
+  expect run_on(road_table, day_to_reykholt) == 2
+  expect only_says("roads.csv: line 4: a row can't be commented out, so delete the row or the #")
+}
+
+test "a # is part of a place's name if the table doesn't have the place without it" {
+  road_table = """
+    from,to,road,minutes,closed_to
+    #1 Junction,Selfoss,35,15,
+    #1 Junction,Reykholt,35,25,
+    """
+  expect run_on(road_table, day_to_reykholt) == 0
+  expect Stdout.out == """
+    From Selfoss to Reykholt by car, with daylight from 11:10 to 15:55
+
+    09:30-09:45  Drive road 35 to #1 Junction
+    09:45-10:10  Drive road 35 to Reykholt
+    10:10        At the lodging in Reykholt, due by 19:00
 
     Enjoyment with this plan: 0 (no stops)
     With the old nearest-next planner: 0 (no stops)
