@@ -1,18 +1,32 @@
 // Finds the booking to blame if they can't all be kept. No other stop could help to keep one, since
 // each drive is the quickest, so the booked sights are tried alone.
 import ./days { Day }
-import ./obstacles { Obstacle }
+import ./exclusions { Exclusion, could_visit }
+import ./overruns { Overrun }
 import ./trips { Trip }
 
-pub data Missed { sight: Size, obstacle: Obstacle }
+pub data Missed { sight: Size, cause: Cause }
 
-// The bookings before this one can be kept, and the obstacle keeps it from following them.
+pub type Cause =
+  | excluded(Exclusion)  // The roads or its own times rule it out.
+  | too_late(Overrun)    // It doesn't fit after the earlier bookings.
+
+// The bookings before this one can be kept, and the cause keeps it from following them.
 pub spec fn Missed.is_true_of(self, trip: Trip) -> Bool {
   order = in_order(trip.day)
   any at, sight in order {
     sight == @sight
       and (at == 0 or trip.minutes_over(order[..at]) == 0)
-      and @obstacle.keeps_from_following(trip, order[..at], sight)
+      and @cause.keeps_from_following(trip, order[..at], sight)
+  }
+}
+
+pub spec fn Cause.keeps_from_following(self, trip: Trip, stops: [Size], sight: Size) -> Bool {
+  match self {
+    :excluded(exclusion) => exclusion.is_true_of(trip, sight)
+    :too_late(overrun) => could_visit(trip, sight)
+      and trip.minutes_over(stops + [sight]) > 0
+      and overrun.is_true_of(trip, stops + [sight])
   }
 }
 
@@ -68,10 +82,21 @@ pub fn first_missed(trip: Trip) -> Missed? {
 
   order = in_order(trip.day)
   for at, sight in order {
-    if obstacles.find_as_last(trip, order[..at], sight) is some(obstacle) {
-      return Missed { sight, obstacle }
-    }
+    if cause_after(trip, order[..at], sight) is some(cause) { return Missed { sight, cause } }
   }
 
   none
+}
+
+// Returns none if a booked sight can follow the earlier ones, and the lodging be reached after it.
+fn cause_after(trip: Trip, stops: [Size], sight: Size) -> Cause? {
+  claim if result is some(cause) {
+    cause.keeps_from_following(trip, stops, sight)
+  } else {
+    could_visit(trip, sight) and trip.minutes_over(stops + [sight]) == 0
+  }
+
+  if exclusions.find(trip, sight) is some(exclusion) { return :excluded(exclusion) }
+  overrun = Overrun.of(trip, stops + [sight])
+  if overrun.worst() == 0 { none } else { :too_late(overrun) }
 }

@@ -1,6 +1,6 @@
 import ./clock { Minute }
 import ./days { Sight }
-import ./obstacles { LateVisit, Overrun }
+import ./overruns { LateVisit }
 import ./samples { coast, museum, trip_on, winter_day }
 
 fn booked(place: Str, time: Minute) -> Sight { Sight { ..museum(place, 60, 1), booked: time } }
@@ -11,7 +11,7 @@ fn missed_among(sights: List<Sight>) -> Missed? {
 
 fn late(sight: Size, minutes: Int, last_start: Minute, minutes_late: Int = 0) -> Missed {
   visit = LateVisit { sight, minutes, last_start }
-  Missed { sight, obstacle: :after_bookings(Overrun { visit, minutes_late }) }
+  Missed { sight, cause: :too_late(Overrun { visit, minutes_late }) }
 }
 
 test "bookings are taken in order of time, and may follow each other to the minute" {
@@ -29,7 +29,7 @@ test "a booking may be before the day begins" {
 
 test "the first booking that makes the lodging late is named, though a later one does too" {
   expect missed_among([booked("Town", 1100), booked("Beach", 971)])
-    == Missed { sight: 1, obstacle: :after_bookings(Overrun { visit: none, minutes_late: 1 }) }
+    == Missed { sight: 1, cause: :too_late(Overrun { visit: none, minutes_late: 1 }) }
 }
 
 test "a booking that's reached late is timed from the arrival, on to the lodging" {
@@ -37,13 +37,13 @@ test "a booking that's reached late is timed from the arrival, on to the lodging
 }
 
 test "the roads or the sight's own times may keep a booking out, but an earlier one comes first" {
-  (sight, obstacle) = each<(Sight, Obstacle)>(
+  (sight, exclusion) = each<(Sight, Exclusion)>(
     (booked("Hut", 700), :closed([coast()[3]])),
     (booked("Fals", 700), :not_in_table),
     (Sight { ..booked("Town", 700), open: [] }, :shut),
     (Sight { ..booked("Town", 700), starts: [701] }, :no_start),
     (Sight { ..booked("Town", 659), outdoor: true }, :no_start_in_daylight),
   )
-  expect missed_among([sight]) == Missed { sight: 0, obstacle }
+  expect missed_among([sight]) == Missed { sight: 0, cause: :excluded(exclusion) }
   expect missed_among([sight, booked("Town", 539)]) == late(1, 1, 539)
 }

@@ -1,4 +1,7 @@
-import ./days { Sight, Span }
+import ./clock { Minute, minute_count }
+import ./days { Day, Sight, Span }
+import ./overruns { LateVisit }
+import ./roads { Road }
 import ./samples {
   can_start, coast, fits, is_timed, timed_trip, minutes_short, museum, outdoors, quickest_drive,
   random_trip, trip_on, winter_day,
@@ -15,13 +18,13 @@ fn dark(sight: Size, minutes: Int) -> Overrun {
 }
 
 test "a place may be unknown, or on an island" {
-  expect obstacle_to_last([outdoors("Fals", 10, 1)]) == :not_in_table
+  expect obstacle_to_last([outdoors("Fals", 10, 1)]) == :excluded(:not_in_table)
   roads = coast() + [Road { name: "9", from: "Isle", to: "Cape", minutes: 5, closed_to: [:car] }]
-  expect obstacle_to_last([outdoors("Isle", 10, 1)], roads) == :not_linked
+  expect obstacle_to_last([outdoors("Isle", 10, 1)], roads) == :excluded(:not_linked)
 }
 
 test "a closed road is blamed only if there's no way around it" {
-  expect obstacle_to_last([outdoors("Hut", 10, 1)]) == :closed([coast()[3]])
+  expect obstacle_to_last([outdoors("Hut", 10, 1)]) == :excluded(:closed([coast()[3]]))
 }
 
 test "a sight may not fit even by itself" {
@@ -47,11 +50,11 @@ fn tour(place: Str, minutes: u16, starts: List<Minute>) -> Sight {
 
 test "a sight with no possible start gets the first reason that applies, after the roads'" {
   night = Sight { ..outdoors("Falls", 60, 1), open: [Span { opens: 841, closes: 1000 }] }
-  expect obstacle_to_last([night]) == :no_start_in_daylight
-  expect obstacle_to_last([Sight { ..night, starts: [941] }]) == :no_start
+  expect obstacle_to_last([night]) == :excluded(:no_start_in_daylight)
+  expect obstacle_to_last([Sight { ..night, starts: [941] }]) == :excluded(:no_start)
   expect obstacle_to_last([each(Sight { ..night, starts: [] }, Sight { ..night, open: [] })])
-    == :shut
-  expect obstacle_to_last([tour("Hut", 10, [])]) == :closed([coast()[3]])
+    == :excluded(:shut)
+  expect obstacle_to_last([tour("Hut", 10, [])]) == :excluded(:closed([coast()[3]]))
 }
 
 test "a stop that's reached after its last possible start is timed from its arrival" {
@@ -95,9 +98,11 @@ test "each obstacle is real, to the minute and to the road" (seed: u64) {
     orders = List.filled_by(stops.size + 1, at => stops[..at] + [index] + stops[at..])
     match find(trip, stops, index) {
       none => stops = orders.first_where(order => fits(trip, order)) else panic("one fits")
-      some(:not_in_table) => expect roads.all(road => not [road.from, road.to].has(sight.place))
-      some(:not_linked) => expect quickest_drive(roads, none, day.start, sight.place) is none
-      some(:closed(barriers)) => {
+      some(:excluded(:not_in_table)) =>
+        expect roads.all(road => not [road.from, road.to].has(sight.place))
+      some(:excluded(:not_linked)) =>
+        expect quickest_drive(roads, none, day.start, sight.place) is none
+      some(:excluded(:closed(barriers))) => {
         expect barriers.all(road => road.closed_to.has(day.vehicle))
         expect quickest_drive(roads, none, day.start, sight.place) is not none
         others = roads.filter(road => not barriers.has(road))
@@ -106,7 +111,7 @@ test "each obstacle is real, to the minute and to the road" (seed: u64) {
           quickest_drive(others + [road], none, day.start, sight.place) is not none
         })
       }
-      some(:shut | :no_start | :no_start_in_daylight | :after_bookings(_)) =>
+      some(:excluded(:shut | :no_start | :no_start_in_daylight)) =>
         panic("these sights have no times")
       some(:out_of_reach(overrun)) => {
         expect not orders.any(order => fits(trip, order))
@@ -153,10 +158,10 @@ fn modeled_overrun(trip: Trip, stops: [Size]) -> Overrun {
 
 fn modeled_obstacle(trip: Trip, stops: [Size], index: Size) -> Obstacle? {
   sight = trip.day.sights[index]
-  if sight.open?.size == 0 or sight.starts?.size == 0 { return :shut }
+  if sight.open?.size == 0 or sight.starts?.size == 0 { return :excluded(:shut) }
   if is_timed(sight) and possible_starts(trip.day, sight).is_empty() {
     in_the_dark = possible_starts(trip.day, Sight { ..sight, outdoor: false })
-    return if in_the_dark.is_empty() { :no_start } else { :no_start_in_daylight }
+    return :excluded(if in_the_dark.is_empty() { :no_start } else { :no_start_in_daylight })
   }
 
   if not fits(trip, [index]) { return :out_of_reach(modeled_overrun(trip, [index])) }

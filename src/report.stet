@@ -2,8 +2,10 @@
 import ./bookings { Missed }
 import ./clock { show }
 import ./days { Day }
+import ./exclusions { Exclusion }
 import ./itinerary { Itinerary, Step }
-import ./obstacles { Obstacle, Overrun }
+import ./obstacles { Obstacle }
+import ./overruns { Overrun }
 import ./planner { Plan }
 
 pub fn text(plan: Plan) -> Text { "{timetable(plan.chosen)}\n{totals(plan)}{omissions(plan)}" }
@@ -72,7 +74,7 @@ fn omissions(plan: Plan) -> Text {
   for omission in plan.omissions.sorted_by(each => -Int(sights[each.sight].rating)) {
     sight = sights[omission.sight]
     output.add("- {sight.name} (rated {sight.rating}): ")
-    output.add("{reason(plan.chosen.day, stops, omission.sight, omission.obstacle)}.\n")
+    output.add("{why_omitted(plan.chosen.day, stops, omission.sight, omission.obstacle)}.\n")
   }
 
   output
@@ -81,20 +83,17 @@ fn omissions(plan: Plan) -> Text {
 pub fn missed_booking(day: Day, missed: Missed) -> Text {
   sight = day.sights[missed.sight]
   time = sight.booked else panic("only a booked sight is missed")
-  "the booking for {sight.name} at {show(time)} can't be kept: "
-    + reason(day, [], missed.sight, missed.obstacle)
+  cause = match missed.cause {
+    :excluded(exclusion) => why_excluded(day, missed.sight, exclusion)
+    :too_late(overrun) => consequence(day, missed.sight, overrun)
+  }
+
+  "the booking for {sight.name} at {show(time)} can't be kept: {cause}"
 }
 
-fn reason(day: Day, stops: [Size], sight: Size, obstacle: Obstacle) -> Text {
+fn why_omitted(day: Day, stops: [Size], sight: Size, obstacle: Obstacle) -> Text {
   match obstacle {
-    :not_in_table => "{day.sights[sight].place} isn't in the road table"
-    :not_linked => "no road in the table leads there from {day.start}"
-    :closed(roads) => "every way there is closed to a {day.vehicle}: "
-      + roads.map(road => "road {road.name} between {road.from} and {road.to}").join(", ")
-    :shut => "it's shut today"
-    :no_start => "no visit of {day.sights[sight].minutes} min fits its times"
-    :no_start_in_daylight =>
-      "no visit of {day.sights[sight].minutes} min fits its times in daylight"
+    :excluded(exclusion) => why_excluded(day, sight, exclusion)
     :out_of_reach(overrun) => "even as the only stop, {consequence(day, sight, overrun)}"
     :no_room(at, overrun) => {
       position = if at == 0 {
@@ -106,7 +105,19 @@ fn reason(day: Day, stops: [Size], sight: Size, obstacle: Obstacle) -> Text {
       "with the other stops in the same order, at best, {position}, "
         + consequence(day, sight, overrun)
     }
-    :after_bookings(overrun) => consequence(day, sight, overrun)
+  }
+}
+
+fn why_excluded(day: Day, sight: Size, exclusion: Exclusion) -> Text {
+  match exclusion {
+    :not_in_table => "{day.sights[sight].place} isn't in the road table"
+    :not_linked => "no road in the table leads there from {day.start}"
+    :closed(roads) => "every way there is closed to a {day.vehicle}: "
+      + roads.map(road => "road {road.name} between {road.from} and {road.to}").join(", ")
+    :shut => "it's shut today"
+    :no_start => "no visit of {day.sights[sight].minutes} min fits its times"
+    :no_start_in_daylight =>
+      "no visit of {day.sights[sight].minutes} min fits its times in daylight"
   }
 }
 

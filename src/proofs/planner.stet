@@ -131,7 +131,7 @@ proof fn none_is_missed(trip: Trip, steps: [Step], missed: Missed) {
 
   order = bookings.in_order(trip.day)
   prove every at, sight in order {
-    not missed.obstacle.keeps_from_following(trip, order[..at], sight)
+    not missed.cause.keeps_from_following(trip, order[..at], sight)
   } by {
     bookings_fit(trip, steps, order[..at] + [sight])
     visit_fits_alone(trip, steps, step_of(steps, sight), sight)
