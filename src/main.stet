@@ -5,8 +5,7 @@ import cli
 import glue
 import io
 import system
-import ./clock
-import ./days { Day }
+import ./days
 import ./planner { FailedCheck, NoPlan }
 import ./report
 import ./roads
@@ -30,15 +29,6 @@ data Failure { trouble: Trouble, message: Text }
 
 fn failure(trouble: Trouble, message: Str) -> Failure { Failure { trouble, message } }
 
-fn explain(reason: NoPlan, day: Day) -> Text {
-  match reason {
-    :cut_off => "no road that's open to a {day.vehicle} leads from {day.start} to {day.lodging}"
-    :too_far(arrival) => "even with no stops, you would reach {day.lodging} "
-      + "{arrival - day.arrive_by} min after {clock.show(day.arrive_by)}"
-    :booking(missed) => report.missed_booking(day, missed)
-  }
-}
-
 fn run(options: Options) {
   table_text = io.read_text(options.roads.path()) catch e { fail failure(:bad_input, "{e}") }
   day_text = io.read_text(options.day.path()) catch e { fail failure(:bad_input, "{e}") }
@@ -52,7 +42,7 @@ fn run(options: Options) {
 
   plan = planner.plan(road_table, day) catch e {
     fail match e {
-      NoPlan(reason) => failure(:no_plan, explain(reason, day))
+      NoPlan(reason) => failure(:no_plan, report.no_plan(day, reason))
       FailedCheck(_) => failure(:python_failed, "the plan failed its check, so it isn't shown")
       glue.LibraryError(error) => failure(:python_failed, "the old planner failed: {error}")
     }

@@ -1,4 +1,4 @@
-// Words a plan for the visitor.
+// Words a plan for the visitor, or the reason that there's none.
 import ./bookings { Missed }
 import ./clock { show }
 import ./days { Day }
@@ -6,7 +6,7 @@ import ./exclusions { Exclusion }
 import ./itinerary { Itinerary, Step }
 import ./obstacles { Obstacle }
 import ./overruns { Overrun }
-import ./planner { Plan }
+import ./planner { NoPlan, Plan }
 
 pub fn text(plan: Plan) -> Text { "{timetable(plan.chosen)}\n{totals(plan)}{omissions(plan)}" }
 
@@ -80,7 +80,16 @@ fn omissions(plan: Plan) -> Text {
   output
 }
 
-pub fn missed_booking(day: Day, missed: Missed) -> Text {
+pub fn no_plan(day: Day, reason: NoPlan) -> Text {
+  match reason {
+    :cut_off => "no road that's open to a {day.vehicle} leads from {day.start} to {day.lodging}"
+    :too_far(arrival) => "even with no stops, you would reach {day.lodging} "
+      + "{arrival - day.arrive_by} min after {show(day.arrive_by)}"
+    :booking(missed) => missed_booking(day, missed)
+  }
+}
+
+fn missed_booking(day: Day, missed: Missed) -> Text {
   sight = day.sights[missed.sight]
   time = sight.booked else panic("only a booked sight is missed")
   cause = match missed.cause {
