@@ -16,7 +16,7 @@ pub spec fn Missed.is_true_of(self, trip: Trip) -> Bool {
   order = in_order(trip.day)
   any at, sight in order {
     sight == @sight
-      and (at == 0 or trip.minutes_over(order[..at]) == 0)
+      and (at == 0 or trip.overall_overrun(order[..at]) == 0)
       and @cause.keeps_from_following(trip, order[..at], sight)
   }
 }
@@ -25,7 +25,7 @@ pub spec fn Cause.keeps_from_following(self, trip: Trip, stops: [Size], sight: S
   match self {
     :excluded(exclusion) => exclusion.is_true_of(trip, sight)
     :too_late(overrun) => could_visit(trip, sight)
-      and trip.minutes_over(stops + [sight]) > 0
+      and trip.overall_overrun(stops + [sight]) > 0
       and overrun.is_true_of(trip, stops + [sight])
   }
 }
@@ -77,7 +77,7 @@ pub fn in_order(day: Day) -> List<Size> {
 pub fn first_missed(trip: Trip) -> Missed? {
   claim if result is some(missed) { missed.is_true_of(trip) }
   claim if result is none and in_order(trip.day).size > 0 {
-    trip.minutes_over(in_order(trip.day)) == 0
+    trip.overall_overrun(in_order(trip.day)) == 0
   }
 
   order = in_order(trip.day)
@@ -93,10 +93,10 @@ fn cause_after(trip: Trip, stops: [Size], sight: Size) -> Cause? {
   claim if result is some(cause) {
     cause.keeps_from_following(trip, stops, sight)
   } else {
-    could_visit(trip, sight) and trip.minutes_over(stops + [sight]) == 0
+    could_visit(trip, sight) and trip.overall_overrun(stops + [sight]) == 0
   }
 
   if exclusions.find(trip, sight) is some(exclusion) { return :excluded(exclusion) }
   overrun = Overrun.of(trip, stops + [sight])
-  if overrun.worst() == 0 { none } else { :too_late(overrun) }
+  if overrun.overall() == 0 { none } else { :too_late(overrun) }
 }

@@ -9,9 +9,9 @@ fn missed_among(sights: List<Sight>) -> Missed? {
   first_missed(trip_on(coast(), winter_day(sights)))
 }
 
-fn late(sight: Size, minutes: Int, last_start: Minute, minutes_late: Int = 0) -> Missed {
+fn late(sight: Size, minutes: Int, last_start: Minute, lodging: Int = 0) -> Missed {
   visit = LateVisit { sight, minutes, last_start }
-  Missed { sight, cause: :too_late(Overrun { visit, minutes_late }) }
+  Missed { sight, cause: :too_late(Overrun { worst_visit: visit, lodging }) }
 }
 
 test "bookings are taken in order of time, and may follow each other to the minute" {
@@ -29,7 +29,7 @@ test "a booking may be before the day begins" {
 
 test "the first booking that makes the lodging late is named, though a later one does too" {
   expect missed_among([booked("Town", 1100), booked("Beach", 971)])
-    == Missed { sight: 1, cause: :too_late(Overrun { visit: none, minutes_late: 1 }) }
+    == Missed { sight: 1, cause: :too_late(Overrun { worst_visit: none, lodging: 1 }) }
 }
 
 test "a booking that's reached late is timed from the arrival, on to the lodging" {

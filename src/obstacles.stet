@@ -13,16 +13,16 @@ pub spec fn Obstacle.is_true_of(self, trip: Trip, stops: [Size], sight: Size) ->
   match self {
     :excluded(exclusion) => exclusion.is_true_of(trip, sight)
     :out_of_reach(overrun) => could_visit(trip, sight)
-      and trip.minutes_over([sight]) > 0
+      and trip.overall_overrun([sight]) > 0
       and overrun.is_true_of(trip, [sight])
     :no_room(at, overrun) => could_visit(trip, sight)
-      and trip.minutes_over([sight]) == 0
+      and trip.overall_overrun([sight]) == 0
       and at <= stops.size
       and overrun.is_true_of(trip, inserted(stops, sight, at))
       and every other in 0..=stops.size {
         0
-          < trip.minutes_over(inserted(stops, sight, at))
-          <= trip.minutes_over(inserted(stops, sight, other))
+          < trip.overall_overrun(inserted(stops, sight, at))
+          <= trip.overall_overrun(inserted(stops, sight, other))
       }
   }
 }
@@ -35,12 +35,12 @@ pub spec fn inserted(stops: [Size], sight: Size, at: Int) -> [Size] {
 pub fn find(trip: Trip, stops: [Size], sight: Size) -> Obstacle? {
   claim if result is some(obstacle) { obstacle.is_true_of(trip, stops, sight) }
   claim if result is none {
-    any at in 0..=stops.size { trip.minutes_over(inserted(stops, sight, at)) == 0 }
+    any at in 0..=stops.size { trip.overall_overrun(inserted(stops, sight, at)) == 0 }
   }
 
   if exclusions.find(trip, sight) is some(exclusion) { return :excluded(exclusion) }
   alone = Overrun.of(trip, [sight])
-  if alone.worst() > 0 { return :out_of_reach(alone) }
+  if alone.overall() > 0 { return :out_of_reach(alone) }
 
   var tries = List<Overrun>()
   for at in 0..=stops.size {
@@ -50,6 +50,6 @@ pub fn find(trip: Trip, stops: [Size], sight: Size) -> Obstacle? {
     tries.push(Overrun.of(trip, stops[..at] + [sight] + stops[at..]))
   }
 
-  closest = tries.find_min_by(tried => tried.worst()) else panic("there's at least one position")
-  if tries[closest].worst() == 0 { none } else { :no_room(closest, tries[closest]) }
+  closest = tries.find_min_by(tried => tried.overall()) else panic("there's at least one position")
+  if tries[closest].overall() == 0 { none } else { :no_room(closest, tries[closest]) }
 }

@@ -14,7 +14,7 @@ fn obstacle_to_last(sights: List<Sight>, roads: List<Road> = coast()) -> Obstacl
 }
 
 fn dark(sight: Size, minutes: Int) -> Overrun {
-  Overrun { visit: LateVisit { sight, minutes }, minutes_late: 0 }
+  Overrun { worst_visit: LateVisit { sight, minutes }, lodging: 0 }
 }
 
 test "a place may be unknown, or on an island" {
@@ -31,7 +31,7 @@ test "a sight may not fit even by itself" {
   expect obstacle_to_last([outdoors("Falls", 240, 1)]) is none
   expect obstacle_to_last([outdoors("Falls", 241, 1)]) == :out_of_reach(dark(0, 1))
   expect obstacle_to_last([museum("Beach", 441, 1)])
-    == :out_of_reach(Overrun { visit: none, minutes_late: 1 })
+    == :out_of_reach(Overrun { worst_visit: none, lodging: 1 })
 }
 
 test "a sight may push another one into the dark" {
@@ -41,7 +41,7 @@ test "a sight may push another one into the dark" {
 
 test "the closest fit is the one that's reported" {
   sights = [outdoors("Falls", 240, 1), museum("Falls", 170, 1)]
-  expect obstacle_to_last(sights) == :no_room(1, Overrun { visit: none, minutes_late: 10 })
+  expect obstacle_to_last(sights) == :no_room(1, Overrun { worst_visit: none, lodging: 10 })
 }
 
 fn tour(place: Str, minutes: u16, starts: List<Minute>) -> Sight {
@@ -59,16 +59,16 @@ test "a sight with no possible start gets the first reason that applies, after t
 
 test "a stop that's reached after its last possible start is timed from its arrival" {
   expect obstacle_to_last([tour("Beach", 441, [500, 580])]) == :out_of_reach(Overrun {
-    visit: LateVisit { sight: 0, minutes: 10, last_start: 580 },
-    minutes_late: 1,
+    worst_visit: LateVisit { sight: 0, minutes: 10, last_start: 580 },
+    lodging: 1,
   })
 }
 
 test "of two stops that overrun by as much, the earlier is named" {
   sights = [tour("Town", 60, [540]), tour("Town", 60, [600]), tour("Town", 5, [540])]
   expect obstacle_to_last(sights) == :no_room(0, Overrun {
-    visit: LateVisit { sight: 0, minutes: 5, last_start: 540 },
-    minutes_late: 0,
+    worst_visit: LateVisit { sight: 0, minutes: 5, last_start: 540 },
+    lodging: 0,
   })
 }
 
@@ -76,8 +76,8 @@ test "of two stops that overrun by as much, the earlier is named" {
 fn fits_with(roads: [Road], day: Day, stops: [Size], overrun: Overrun, less: (Int, Int)) -> Bool {
   longer = Day {
     ..day,
-    sunset: day.sunset + (overrun.visit?.minutes else 0) - less.0,
-    arrive_by: day.arrive_by + overrun.minutes_late - less.1,
+    sunset: day.sunset + (overrun.worst_visit?.minutes else 0) - less.0,
+    arrive_by: day.arrive_by + overrun.lodging - less.1,
   }
 
   fits(trip_on(roads, longer), stops)
@@ -85,8 +85,8 @@ fn fits_with(roads: [Road], day: Day, stops: [Size], overrun: Overrun, less: (In
 
 fn expect_exact(roads: [Road], day: Day, stops: [Size], overrun: Overrun) {
   expect fits_with(roads, day, stops, overrun, (0, 0))
-  expect overrun.visit is none or not fits_with(roads, day, stops, overrun, (1, 0))
-  expect overrun.minutes_late == 0 or not fits_with(roads, day, stops, overrun, (0, 1))
+  expect overrun.worst_visit is none or not fits_with(roads, day, stops, overrun, (1, 0))
+  expect overrun.lodging == 0 or not fits_with(roads, day, stops, overrun, (0, 1))
 }
 
 test "each obstacle is real, to the minute and to the road" (seed: u64) {
@@ -151,8 +151,11 @@ fn modeled_overrun(trip: Trip, stops: [Size]) -> Overrun {
   }
 
   Overrun {
-    visit: visits.filter(visit => visit.minutes > 0).sorted_by(visit => -visit.minutes).first(),
-    minutes_late: max(now + trip.drive(here, trip.lodging()) - trip.day.arrive_by, 0),
+    worst_visit: visits
+      .filter(visit => visit.minutes > 0)
+      .sorted_by(visit => -visit.minutes)
+      .first(),
+    lodging: max(now + trip.drive(here, trip.lodging()) - trip.day.arrive_by, 0),
   }
 }
 
@@ -168,7 +171,7 @@ fn modeled_obstacle(trip: Trip, stops: [Size], index: Size) -> Obstacle? {
   orders = List.filled_by(stops.size + 1, at => stops[..at] + [index] + stops[at..])
   if orders.any(order => fits(trip, order)) { return none }
   overruns = orders.map(order => modeled_overrun(trip, order))
-  at = try overruns.find_min_by(each => max(each.visit?.minutes else 0, each.minutes_late))
+  at = try overruns.find_min_by(each => max(each.worst_visit?.minutes else 0, each.lodging))
   :no_room(at, overruns[at])
 }
 

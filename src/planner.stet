@@ -82,7 +82,7 @@ pub fn plan(roads: [Road], day: Day) -> Plan {
       timed.roads == roads
         and timed.day == day
         and timed.minutes(day.sights.size, day.sights.size + 1) is not none
-        and timed.minutes_over([]) == 0
+        and timed.overall_overrun([]) == 0
         and missed.is_true_of(timed)
     }
   }

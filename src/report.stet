@@ -132,7 +132,7 @@ fn why_excluded(day: Day, sight: Size, exclusion: Exclusion) -> Text {
 
 fn consequence(day: Day, added: Size, overrun: Overrun) -> Text {
   var effects = List<Text>()
-  if overrun.visit is some(late) {
+  if overrun.worst_visit is some(late) {
     visit = if late.sight == added { "it" } else { day.sights[late.sight].name }
     effects.push(match late.last_start {
       some(last) =>
@@ -141,8 +141,8 @@ fn consequence(day: Day, added: Size, overrun: Overrun) -> Text {
     })
   }
 
-  if overrun.minutes_late > 0 {
-    effects.push("you would reach the lodging {overrun.minutes_late} min late")
+  if overrun.lodging > 0 {
+    effects.push("you would reach the lodging {overrun.lodging} min late")
   }
 
   effects.join(", and ")

@@ -10,7 +10,8 @@ pub type Trip {
   pub readonly roads: List<Road>,
   pub readonly day: Day,
   drive_minutes: List<List<Size?>>,
-  // It's none for a sight that has no times.
+  // For each sight, the first possible start for each minute of arrival, or none if it has no
+  // times. A list stops at the last possible start, so that minute is also its last index.
   first_starts: List<List<Minute>?>,
 }
   claim are_quickest(@roads, @day, @drive_minutes)
@@ -103,8 +104,12 @@ pub fn Trip.last_start(self, sight: Size) -> Minute? {
 
 // Returns the minutes by which a visit that begins then is after the sight's last possible start,
 // or runs past sunset if it has no times. It's 0 or less just if the visit is in time.
-pub fn Trip.overrun_at(self, sight: Size, start: Int) -> Int {
-  if @first_starts[sight] is some(firsts) { return start - (firsts.size - 1) }
+pub fn Trip.visit_overrun(self, sight: Size, start: Int) -> Int {
+  if @first_starts[sight] is some(firsts) {
+    last_possible_start = firsts.size - 1
+    return start - last_possible_start
+  }
+
   if @day.sights[sight].outdoor { start + @day.sights[sight].minutes - @day.sunset } else { 0 }
 }
 
@@ -143,32 +148,34 @@ pub spec fn Trip.end_of(self, stops: [Size]) -> Int {
 }
 
 // How far the last of these visits is past its last possible start, or else past sunset.
-pub spec fn Trip.last_overrun(self, stops: [Size]) -> Int {
+pub spec fn Trip.last_visit_overrun(self, stops: [Size]) -> Int {
   stop = stops.last() else return 0
   sight = @day.sights.get(stop) else return 0
   if @first_starts_of(stop) is some(firsts) {
-    return @end_of(stops) - sight.minutes - (firsts.size - 1)
+    last_possible_start = firsts.size - 1
+    return @end_of(stops) - sight.minutes - last_possible_start
   }
 
   if sight.outdoor { @end_of(stops) - @day.sunset } else { 0 }
 }
 
-// The most that any of these visits overruns.
-pub spec fn Trip.worst_overrun(self, stops: [Size]) -> Int {
+// The most that any of these visits overruns. The lodging doesn't count here.
+pub spec fn Trip.worst_visit_overrun(self, stops: [Size]) -> Int {
   claim result >= 0
 
   if stops.size == 0 { return 0 }
-  max(@worst_overrun(stops[..stops.size - 1]), @last_overrun(stops))
+  max(@worst_visit_overrun(stops[..stops.size - 1]), @last_visit_overrun(stops))
 }
 
-pub spec fn Trip.minutes_late(self, stops: [Size]) -> Int {
+// How long after `arrive_by` the lodging is reached, or 0 if it's on time.
+pub spec fn Trip.lodging_overrun(self, stops: [Size]) -> Int {
   last_drive = @minutes(@last_point(stops), @day.sights.size + 1) else 0
   max(@end_of(stops) + last_drive - @day.arrive_by, 0)
 }
 
-// It's 0 just if the stops fit the day.
-pub spec fn Trip.minutes_over(self, stops: [Size]) -> Int {
-  max(@worst_overrun(stops), @minutes_late(stops))
+// Counts both the visits and the lodging, so it's 0 just if the stops fit the day.
+pub spec fn Trip.overall_overrun(self, stops: [Size]) -> Int {
+  max(@worst_visit_overrun(stops), @lodging_overrun(stops))
 }
 
 // If a visit can begin at `possible`, someone who's there by then waits for the first such start.

@@ -17,7 +17,7 @@ proof fn visit_fits_alone(trip: Trip, steps: [Step], at: Int, sight: Size) {
   require steps[at].action == :visit(sight)
 
   spec start = trip.day.sights.size
-  claim trip.minutes(start, sight) is not none and trip.minutes_over([sight]) == 0
+  claim trip.minutes(start, sight) is not none and trip.overall_overrun([sight]) == 0
 
   takes_the_drive(trip, steps, 0, at, start, sight)
   takes_the_drive(trip, steps, at + 1, steps.size, sight, start + 1)
@@ -40,7 +40,7 @@ proof fn visits_end_no_sooner(trip: Trip, steps: [Step], count: Int) {
   claim 0 <= trip.last_point(stops) <= trip.day.sights.size
   claim place_after(trip.day, steps, done) == place_of(trip.day, trip.last_point(stops))
   claim trip.end_of(stops) <= time_after(trip.day, steps, done)
-  claim trip.worst_overrun(stops) == 0
+  claim trip.worst_visit_overrun(stops) == 0
 
   decreases count
 
@@ -62,7 +62,7 @@ proof fn visits_end_no_sooner(trip: Trip, steps: [Step], count: Int) {
 
 proof fn stops_fit(trip: Trip, steps: [Step]) {
   require is_sound(trip.roads, trip.day, steps)
-  claim trip.minutes_over(stops_in(steps)) == 0
+  claim trip.overall_overrun(stops_in(steps)) == 0
 
   visits_end_no_sooner(trip, steps, steps.size)
   takes_the_drive(
@@ -98,7 +98,7 @@ proof fn bookings_fit(trip: Trip, steps: [Step], order: [Size]) {
   claim 0 <= done <= steps.size and 0 <= trip.last_point(order) <= trip.day.sights.size
   claim place_after(trip.day, steps, done) == place_of(trip.day, trip.last_point(order))
   claim trip.end_of(order) <= time_after(trip.day, steps, done)
-  claim trip.minutes_over(order) == 0
+  claim trip.overall_overrun(order) == 0
 
   decreases order.size
 
