@@ -1,4 +1,6 @@
 // The desk's road table.
+part comments
+
 import csv
 import ./closures
 import ./names { Name }
@@ -96,83 +98,82 @@ fn refuse_unread_cells(reader: csv.Reader, columns: [Text]) {
   }
 }
 
-// As part of a road's name, a # would keep an old open row from counting as a repeat of a closed
-// one.
-fn refuse_commented_road(reader: csv.Reader, columns: [Text]) {
-  if columns.find("road") is some(at) and names.first_seen(reader.row[at]) == '#' {
-    fail BadTable.commented_out(reader.line)
-  }
-}
-
-// If the table begins with a place's column, a # before a row makes a double of that place. One
-// such row leads nowhere, but two can be driven. Returns the first row that would be.
-fn first_through_double(roads: [Road], column: Str, places: Map<Text, Mention>) -> Size? {
-  roads.find_where(road => {
-    place = match column {
-      "from" => road.from
-      "to" => road.to
-      else => return false
-    }
-
-    place.starts_with("#")
-      and places.has(names.key(place.trim_chars(ascii_set("# "))))
-      and roads.count(other => other.touches(place)) > 1
-  })
-}
-
 // Is the same for two rows about one stretch of road, whichever way round they're written.
-fn Row.stretch(self) -> (Text, Text, Text) {
+type Stretch = (Text, Text, Text)
+
+fn Row.stretch(self) -> Stretch {
   (name, from, to) = (@road.key(), @from.key(), @to.key())
   if from <= to { (name, from, to) } else { (name, to, from) }
 }
 
+// The rows that have been read so far.
+type RoadTable {
+  columns: List<Text>,
+  roads: List<Road> = [],
+  lines: List<Int> = [],                 // The line that each of the roads is on.
+  stretches: Map<Stretch, Int> = Map(),  // The line that each stretch was first seen on.
+  places: Map<Text, Mention> = Map(),    // How each place was first spelled, by its key.
+}
+
+// The first row with a mistake of its own is reported ahead of what only the whole table can show.
 pub fn parse(text: Str) -> List<Road> {
   claim if succeeds {
     every row in 0..result.size { not closures.may_overlap(result, row) }
   }
 
+  road_table = RoadTable.read(text)
+  if road_table.roads.is_empty() { fail BadTable.no_roads }
+  road_table.refuse_commented_place()
+  road_table.refuse_overlap()
+  road_table.roads
+}
+
+fn RoadTable.read(text: Str) -> RoadTable {
   var reader = csv.named_reader(text, ',')
-  columns = headings(reader)
-  var roads = List<Road>(), lines = Map<(Text, Text, Text), Int>()
-  var places = Map<Text, Mention>()
+  var road_table = RoadTable { columns: headings(reader) }
   while reader.next() {
-    refuse_commented_road(reader, columns)
+    road_table.refuse_commented_road(reader)
     row = reader.decode<Row>(csv.RecordOptions { trim_cells: true })
-    refuse_unread_cells(reader, columns)
-
-    // If a closure were added as a second row, the first row would still leave the road open.
-    stretch = row.stretch()
-    if lines.get(stretch) is some(first) { fail BadTable.repeated(reader.line, first) }
-    lines[stretch] = reader.line
-
-    // With a slip of case or accent, one place would become two, and the roads there wouldn't meet.
-    for place in [row.from, row.to] {
-      first =
-        places.get_or_insert(place.key(), Mention { line: reader.line, spelling: place.spelling })
-      if first.spelling != place.spelling {
-        fail BadTable.respelled(reader.line, place.spelling, first)
-      }
-    }
-
-    roads.push(Road {
-      name: row.road.spelling,
-      from: row.from.spelling,
-      to: row.to.spelling,
-      minutes: row.minutes,
-      closed_to: parse_closures(row.closed_to, reader.line),
-    })
+    refuse_unread_cells(reader, road_table.columns)
+    road_table.add(row, reader.line)
   }
 
-  if roads.is_empty() { fail BadTable.no_roads }
-  row_lines = lines.values()  // A Map keeps its order, so these are in the order of the rows.
-  if first_through_double(roads, columns[0], places) is some(row) {
-    fail BadTable.commented_out(row_lines[row])
+  road_table
+}
+
+fn RoadTable.add(edit self, row: Row, line: Int) {
+  @add_stretch(row.stretch(), line)
+  @add_place(row.from, line)
+  @add_place(row.to, line)
+  @roads.push(Road {
+    name: row.road.spelling,
+    from: row.from.spelling,
+    to: row.to.spelling,
+    minutes: row.minutes,
+    closed_to: parse_closures(row.closed_to, line),
+  })
+
+  @lines.push(line)
+}
+
+// If a closure were added as a second row, the first row would still leave the road open.
+fn RoadTable.add_stretch(edit self, take stretch: Stretch, line: Int) {
+  if @stretches.get(stretch) is some(first) { fail BadTable.repeated(line, first) }
+  @stretches[stretch] = line
+}
+
+// With a slip of case or accent, one place would become two, and the roads there wouldn't meet.
+fn RoadTable.add_place(edit self, place: Name, line: Int) {
+  first = @places.get_or_insert(place.key(), Mention { line, spelling: place.spelling })
+  if first.spelling != place.spelling { fail BadTable.respelled(line, place.spelling, first) }
+}
+
+fn RoadTable.refuse_overlap(self) {
+  claim if succeeds {
+    every row in 0..@roads.size { not closures.may_overlap(@roads, row) }
   }
 
-  if closures.first_overlap(roads) is some(overlap) {
-    way = overlap.way.map(row => row_lines[row]).sorted()
-    fail BadTable.overlaps(row_lines[overlap.row], roads[overlap.row].name, way)
-  }
-
-  roads
+  overlap = closures.first_overlap(@roads) else return
+  way = overlap.way.map(row => @lines[row]).sorted()
+  fail BadTable.overlaps(@lines[overlap.row], @roads[overlap.row].name, way)
 }

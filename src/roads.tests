@@ -143,6 +143,13 @@ test "a # that begins a row's place is refused only if it could lead through a d
   expect parse("{table_with_double}#A,C,2,5,\n") fails BadTable.commented_out(3)
 }
 
+test "a commented place is reported after any row's own mistake, and ahead of an overlap" {
+  text = "from,to,road,minutes,closed_to\nA,C,1,9,all\n\n#A,B,1,5,\n#A,C,1,5,\nA,B,1,5,\n"
+  expect parse(text) fails BadTable.commented_out(4)
+  expect parse("{text}C,D,2,5,yes\n") fails BadTable.unknown_vehicle(7, "yes")
+  expect parse(text.replace("#A", "E")) fails BadTable.overlaps(2, "1", [4, 5, 6])
+}
+
 test "two roads can join the same places" {
   expect parse("{header}1,A,B,5,all\n39,A,B,9,\n").size == 2
 }
