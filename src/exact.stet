@@ -32,9 +32,16 @@ pub type Orders {
   by_set: List<Bounds>,
 }
 
+// The sights that the search chooses from, as they're listed. Each could be the only stop.
+pub type Shortlist {
+  sights: List<Size>,
+  // No tour of these sights has more enjoyment than this.
+  pub readonly total_rating: Int,
+}
+
 // Of the sights that could be the only stop, takes the booked ones and then the highest rated, as
 // they're listed on a tie. Returns none if that would leave a booking out.
-fn shortlist(trip: Trip) -> List<Size>? {
+pub fn Shortlist.of(trip: Trip) -> Shortlist? {
   listed = trip.day.sights
   var sights = List<Size>()
   for sight in 0..listed.size {
@@ -47,15 +54,12 @@ fn shortlist(trip: Trip) -> List<Size>? {
     return none
   }
 
-  sights.sorted()
+  total_rating = sights.sum(sight => Int(listed[sight].rating))
+  Shortlist { sights: sights.sorted(), total_rating }
 }
 
-// Returns none if there's no shortlist, or all of it together has less enjoyment than this.
-pub fn Orders.of(trip: Trip, enjoyment: Int) -> Orders? {
-  sights = try shortlist(trip)
-  ratings = sights.map(sight => Int(trip.day.sights[sight].rating))
-  if ratings.sum() < enjoyment { return none }
-
+pub fn Orders.of(trip: Trip, shortlist: Shortlist) -> Orders {
+  sights = shortlist.sights
   var booked = 0
   for member, sight in sights {
     if trip.day.sights[sight].is_booked() { booked |= 1 << member }
@@ -63,7 +67,7 @@ pub fn Orders.of(trip: Trip, enjoyment: Int) -> Orders? {
 
   var orders = Orders {
     sights,
-    ratings,
+    ratings: sights.map(sight => Int(trip.day.sights[sight].rating)),
     booked,
     drives: sights.map(here => row_of(sights, sight => trip.drive(here, sight))),
     latest: row_of(sights, sight => {

@@ -5,7 +5,7 @@ import ./roads { Road }
 import ./samples { best_possible, coast, museum, each_trip, shuffled_sights, trip_on, winter_day }
 
 fn more_than(trip: Trip, enjoyment: Int) -> Tour? {
-  (try Orders.of(trip, enjoyment)).best_above(trip, enjoyment)
+  Orders.of(trip, try Shortlist.of(trip)).best_above(trip, enjoyment)
 }
 
 test "it does as well as trying every order" (seed: u64) {
@@ -19,7 +19,7 @@ test "it does as well as trying every order" (seed: u64) {
 
 // Returns what the two exact steps make of a trip, with no rounds to help.
 fn exact_merit(trip: Trip) -> (Int, Int)? {
-  orders = try Orders.of(trip, 0)
+  orders = Orders.of(trip, try Shortlist.of(trip))
   richest = try orders.best_above(trip, 0)
   best = orders.shortest_like(trip, richest) else richest
   expect orders.shortest_like(trip, best) is none
@@ -65,19 +65,20 @@ test "it drives as little as any order, on days when waiting can save driving" {
 test "it takes up to 20 sights, not counting those that can't be visited at all" {
   sights = List.filled(each(20, 21), museum("Town", 200, 1))
   trip = trip_on(coast(), winter_day([museum("Hut", 5, 9), museum("Town", 541, 9)] + sights))
-  expect shortlist(trip) == List.filled_by(20, at => Size(at + 2))
+  expect Shortlist.of(trip)?.sights == List.filled_by(20, at => Size(at + 2))
   expect more_than(trip, 0)?.enjoyment == 2
 }
 
 test "the shortlist has the bookings, then the highest rated, then the first listed" {
   booking = Sight { ..museum("Town", 10, 1), booked: 600 }
   sights = List.filled(20, museum("Town", 10, 2)) + [booking, museum("Town", 10, 3)]
-  expect shortlist(trip_on(coast(), winter_day(sights)))
-    == List.filled_by(18, at => Size(at)) + [20, 21]
+  shortlist = Shortlist.of(trip_on(coast(), winter_day(sights)))
+  expect shortlist?.sights == List.filled_by(18, at => Size(at)) + [20, 21]
+  expect shortlist?.total_rating == 18 * 2 + 1 + 3
 }
 
 test "there's no shortlist for more than 20 bookings" {
   count = each(20, 21)
   sights = List.filled_by(count, at => Sight { ..museum("Town", 10, 1), booked: 600 + 10 * at })
-  expect (shortlist(trip_on(coast(), winter_day(sights))) is none) == (count > 20)
+  expect (Shortlist.of(trip_on(coast(), winter_day(sights))) is none) == (count > 20)
 }

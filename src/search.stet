@@ -2,7 +2,7 @@
 // driving, and inserts sights until no more fit. The rounds can miss the best tour there is, so
 // exact.stet has the last word on the top 20 sights. The first tour has to have every booking.
 import random
-import ./exact
+import ./exact { Orders, Shortlist }
 import ./tours { Tour }
 import ./trips { Trip }
 
@@ -17,7 +17,13 @@ pub fn best_tour(trip: Trip, first: Tour) -> Tour {
   claim result.is_rated_for(trip) and not is_better(first, result)
 
   var best = improve(trip, first)
-  orders = exact.Orders.of(trip, best.enjoyment) else return best
+
+  // With more than 20 bookings, there's no shortlist to search.
+  shortlist = Shortlist.of(trip) else return best
+
+  // If the rounds have already beaten the whole shortlist, a search of it would be wasted.
+  if shortlist.total_rating < best.enjoyment { return best }
+  orders = Orders.of(trip, shortlist)
 
   // After each exact step, the rounds may save driving, or add a sight from outside the top 20. The
   // less driving there is to beat, the quicker the second step is.
