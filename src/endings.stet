@@ -9,7 +9,7 @@ data Ending { next: u8?, arrive_by: u16, driving: u16 }
 
 // Returns the tour of the shortlist that has as much enjoyment as this one and the least driving,
 // or none if that's no less.
-pub fn Orders.shortest_like(self, trip: Trip, tour: Tour) -> Tour? {
+pub fn Orders.least_driving_for(self, trip: Trip, tour: Tour) -> Tour? {
   claim if result is some(shorter) {
     shorter.is_rated_for(trip)
       and shorter.enjoyment == tour.enjoyment
@@ -44,12 +44,13 @@ fn Orders.endings_to_beat(self, trip: Trip, tour: Tour) -> List<List<Ending>> {
     if endings[set].is_empty() { continue }
     bounds = @by_set[set]
     for last, here in @sights {
-      if bounds.ends[last] == no_order { continue }
+      if bounds.soonest_end[last] == no_order { continue }
       kept.clear()
       for ending in endings[set] {
         drive = trip.drive(here, @point_of(trip, ending))
         (leave_by, driving) = (ending.arrive_by - drive, ending.driving + drive)
-        if leave_by < bounds.ends[last] or bounds.driving[last] + driving >= tour.driving {
+        if leave_by < bounds.soonest_end[last]
+            or bounds.driving_floor[last] + driving >= tour.driving {
           continue
         }
 
@@ -88,7 +89,7 @@ fn Orders.stops_along(self, trip: Trip, endings: [List<Ending>]) -> List<Size> {
     best = in_time.min_by(ending => trip.drive(here, @point_of(trip, ending)) + ending.driving)
       else panic("each ending that's kept leads to another")
     next = Int(best.next else return stops)
-    now = @end_of_visit(trip, next, now + trip.drive(here, @sights[next]))
+    now = @end_in_time_for_lodging(trip, next, now + trip.drive(here, @sights[next]))
       else panic("an ending leaves time for its first visit")
     here = @sights[next]
     set |= 1 << next

@@ -1,7 +1,9 @@
-// Finds the best tour there is of a shortlist of the sights within reach. This file finds the most
-// enjoyment, and endings.stet the least driving for it. Of all the orders that visit one set of
-// sights and end at the same one, only the one that ends soonest matters for enjoyment, since
-// whatever could follow the others could follow that.
+// Finds the best tour there is of a shortlist of the sights within reach. `Orders.of` times every
+// set of them, and two steps then read what it found: `most_enjoyable_above` here, and
+// `least_driving_for` in endings.stet.
+//
+// Of all the orders that visit one set of sights and end at the same one, only the one that ends
+// soonest matters for enjoyment, since whatever could follow the others could follow that.
 part endings
 
 import ./tours { Tour }
@@ -14,13 +16,27 @@ const no_order: u16 = 65535
 
 // A member is a position in the shortlist, and a set has a bit for each member. A row has some
 // minutes for each member, and its size is fixed so that they're all worked on at once.
+//
+// The minutes fit 16 bits because a day has at most 2,880. The time and the driving of an order
+// that fits the day are less than that. So is the drive from the start to a member, which could be
+// the only stop, and a drive between two members is no slower than going by way of the start. So
+// even with one more drive, an order takes less than three days' minutes, far short of no_order.
 type Row = [u16; most_sights]
 
-// What's known of the orders of one set, by the member that's last. Each visit ends no sooner than
-// `ends`, as it does in one of them. None has less driving than `driving`, but maybe all have more.
-data Bounds { ends: Row, driving: Row }
+// What's known of the orders that visit one set and fit the day. Each row has an entry for each
+// member that could be visited last, which is no_order if no such order ends there.
+data Bounds {
+  // The soonest that the last visit can end. This is exact: some order does end then.
+  soonest_end: Row,
+  // No order has less driving than this. It's only a lower bound, since the order that would drive
+  // so little may be too slow to fit the day.
+  driving_floor: Row,
+}
 
-const no_orders = Bounds { ends: [no_order; most_sights], driving: [no_order; most_sights] }
+const no_orders = Bounds {
+  soonest_end: [no_order; most_sights],
+  driving_floor: [no_order; most_sights],
+}
 
 pub type Orders {
   sights: List<Size>,
@@ -95,14 +111,14 @@ simd fn Orders.fill(edit self, trip: Trip) {
   latest = @latest
   for set in 1..@by_set.size {
     bounds = @by_set[set]
-    if bounds.ends == no_orders.ends { continue }
+    if bounds.soonest_end == no_orders.soonest_end { continue }
 
     // The sums saturate, so that what follows no_order is no_order.
-    var arrivals = no_orders.ends, driving = no_orders.driving
+    var arrivals = no_orders.soonest_end, driving = no_orders.driving_floor
     for last, drives in @drives {
       for next in 0..most_sights {
-        arrival = bounds.ends[last].saturating_add(drives[next])
-        driven = bounds.driving[last].saturating_add(drives[next])
+        arrival = bounds.soonest_end[last].saturating_add(drives[next])
+        driven = bounds.driving_floor[last].saturating_add(drives[next])
         arrivals[next] = min(arrivals[next], arrival)
         driving[next] = min(driving[next], if arrival <= latest[next] { driven } else { no_order })
       }
@@ -116,22 +132,22 @@ simd fn Orders.fill(edit self, trip: Trip) {
 fn Orders.extend(edit self, trip: Trip, set: Int, arrivals: Row, driving: Row) {
   for next in 0..@sights.size {
     if has_member(set, next) { continue }
-    end = @end_of_visit(trip, next, arrivals[next]) else continue
+    end = @end_in_time_for_lodging(trip, next, arrivals[next]) else continue
     edit bounds = @by_set[set | (1 << next)]
-    bounds.ends[next] = end
-    bounds.driving[next] = driving[next]
+    bounds.soonest_end[next] = end
+    bounds.driving_floor[next] = driving[next]
   }
 }
 
-// Returns when a visit that's added to the end of a tour would end, or none if it doesn't fit.
-fn Orders.end_of_visit(self, trip: Trip, member: Int, arrival: Int) -> u16? {
+// Returns when the visit would end, or none unless it fits and leaves time to reach the lodging.
+fn Orders.end_in_time_for_lodging(self, trip: Trip, member: Int, arrival: Int) -> u16? {
   if arrival > @latest[member] { return none }
   u16(trip.visit_start(@sights[member], arrival) + trip.day.sights[@sights[member]].minutes)
 }
 
 // Returns none unless the set has every booking, and fits the day in some order.
 fn Orders.enjoyment_of(self, set: Int) -> Int? {
-  if (set & @booked) != @booked or @by_set[set].ends == no_orders.ends { return none }
+  if (set & @booked) != @booked or @by_set[set].soonest_end == no_orders.soonest_end { return none }
   var total = 0
   for member, rating in @ratings {
     if has_member(set, member) { total += rating }
@@ -140,8 +156,9 @@ fn Orders.enjoyment_of(self, set: Int) -> Int? {
   total
 }
 
-// Returns none if no tour of the shortlist with every booking has more enjoyment than this.
-pub fn Orders.best_above(self, trip: Trip, enjoyment: Int) -> Tour? {
+// Returns the most enjoyable tour of the shortlist that has every booking, or none if that has no
+// more enjoyment than this.
+pub fn Orders.most_enjoyable_above(self, trip: Trip, enjoyment: Int) -> Tour? {
   claim if result is some(tour) { tour.is_rated_for(trip) and tour.enjoyment > enjoyment }
 
   var best: Int? = none, highest = enjoyment
@@ -153,7 +170,7 @@ pub fn Orders.best_above(self, trip: Trip, enjoyment: Int) -> Tour? {
   }
 
   set = try best
-  if @by_set[set].ends.find_where(end => end != no_order) is some(last)
+  if @by_set[set].soonest_end.find_where(end => end != no_order) is some(last)
       and Tour.of(trip, @stops(trip, set, last)) is some(tour)
       and tour.enjoyment == highest {
     return tour
@@ -166,9 +183,10 @@ pub fn Orders.best_above(self, trip: Trip, enjoyment: Int) -> Tour? {
 fn Orders.stops(self, trip: Trip, set: Int, last: Int) -> List<Size> {
   earlier = set ^ (1 << last)
   if earlier == 0 { return [@sights[last]] }
-  for before, now in @by_set[earlier].ends {
+  for before, now in @by_set[earlier].soonest_end {
     if now != no_order
-        and @end_of_visit(trip, last, now + @drives[before][last]) == @by_set[set].ends[last] {
+        and @end_in_time_for_lodging(trip, last, now + @drives[before][last])
+          == @by_set[set].soonest_end[last] {
       return @stops(trip, earlier, before) + [@sights[last]]
     }
   }

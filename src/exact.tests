@@ -5,7 +5,7 @@ import ./roads { Road }
 import ./samples { best_possible, coast, museum, each_trip, shuffled_sights, trip_on, winter_day }
 
 fn more_than(trip: Trip, enjoyment: Int) -> Tour? {
-  Orders.of(trip, try Shortlist.of(trip)).best_above(trip, enjoyment)
+  Orders.of(trip, try Shortlist.of(trip)).most_enjoyable_above(trip, enjoyment)
 }
 
 test "it does as well as trying every order" (seed: u64) {
@@ -20,9 +20,9 @@ test "it does as well as trying every order" (seed: u64) {
 // Returns what the two exact steps make of a trip, with no rounds to help.
 fn exact_merit(trip: Trip) -> (Int, Int)? {
   orders = Orders.of(trip, try Shortlist.of(trip))
-  richest = try orders.best_above(trip, 0)
-  best = orders.shortest_like(trip, richest) else richest
-  expect orders.shortest_like(trip, best) is none
+  richest = try orders.most_enjoyable_above(trip, 0)
+  best = orders.least_driving_for(trip, richest) else richest
+  expect orders.least_driving_for(trip, best) is none
   (best.enjoyment, -best.driving)
 }
 

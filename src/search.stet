@@ -27,8 +27,11 @@ pub fn best_tour(trip: Trip, first: Tour) -> Tour {
 
   // After each exact step, the rounds may save driving, or add a sight from outside the top 20. The
   // less driving there is to beat, the quicker the second step is.
-  if orders.best_above(trip, best.enjoyment) is some(richer) { best = improve(trip, richer) }
-  if orders.shortest_like(trip, best) is some(shorter) { best = improve(trip, shorter) }
+  if orders.most_enjoyable_above(trip, best.enjoyment) is some(richer) {
+    best = improve(trip, richer)
+  }
+
+  if orders.least_driving_for(trip, best) is some(shorter) { best = improve(trip, shorter) }
   best
 }
 

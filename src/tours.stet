@@ -44,7 +44,7 @@ pub fn Tour.of(trip: Trip, take stops: List<Size>) -> Tour? {
 }
 
 // Returns none if the visit would run into the dark, or it's too late for any start.
-pub fn end_of_visit(trip: Trip, stop: Size, arrival: Int) -> Int? {
+fn end_of_visit(trip: Trip, stop: Size, arrival: Int) -> Int? {
   start = trip.visit_start(stop, arrival)
   if trip.visit_overrun(stop, start) > 0 { none } else { start + trip.day.sights[stop].minutes }
 }
