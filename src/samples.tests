@@ -6,6 +6,10 @@ import ./old_planner { OldPlanner }
 import ./roads { Road, Vehicle }
 import ./trips { Trip }
 
+pub const example_roads: [u8] = embed "../examples/roads.csv"
+pub const example_day: [u8] = embed "../examples/day.json"
+pub const example_plan: [u8] = embed "../examples/plan.txt"
+
 // From Town, a car has to go round by Falls to reach Beach, and can't reach Hut at all.
 pub fn coast() -> List<Road> {
   [
