@@ -2,7 +2,7 @@ import random
 import system { FakeDisk, FakeEnv, FakeLog, FakeStdout }
 import ./names { retyped }
 import ./old_planner { Answer, OldPlanner }
-import ./samples { example_day, example_plan, example_roads }
+import ./samples { csv_lines, example_day, example_plan, example_roads }
 
 with Env = FakeEnv.new(),
   Fs, Disk = FakeDisk.new(),
@@ -172,10 +172,11 @@ test "a sight that's typed without Icelandic letters doesn't count twice" {
 }
 
 test "the plan is the same however each name is typed" (seed: u64) {
-  var rng = random.new(seed), road_table = "road,from,to,minutes,closed_to\n"
-  for road in roads.parse(example_roads.utf8_lossy()) {
-    for name in [road.name, road.from, road.to] { road_table.add("{retyped(name, edit rng)},") }
-    road_table.add("{road.minutes},{road.closed_to.map(vehicle => vehicle.word).join(" ")}\n")
+  var rng = random.new(seed), road_table = roads.parse(example_roads.utf8_lossy())
+  for edit road in road_table {
+    road.name = retyped(road.name, edit rng)
+    road.from = retyped(road.from, edit rng)
+    road.to = retyped(road.to, edit rng)
   }
 
   day = days.parse(example_day)
@@ -185,7 +186,7 @@ test "the plan is the same however each name is typed" (seed: u64) {
     pieces.push(if spellings.has(piece) { retyped(piece, edit rng) } else { piece })
   }
 
-  expect run_on(road_table, pieces.join(`"`)) == 0
+  expect run_on(csv_lines(road_table).join("\n"), pieces.join(`"`)) == 0
   expect Stdout.out == example_plan.utf8_lossy()
 }
 

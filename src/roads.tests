@@ -1,6 +1,6 @@
 import csv
 import random
-import ./samples { quickest_drive }
+import ./samples { csv_lines, quickest_drive }
 
 const header = "road,from,to,minutes,closed_to\n"
 
@@ -86,19 +86,6 @@ test "a second row for the same stretch is refused" {
   expect parse("{header}F1,A,B,5,\n{row}\n") fails BadTable.repeated(3, 2)
 }
 
-// Returns a table of these rows, with its columns in this order. Each row has text to put before
-// it.
-fn table_of(rows: [(Text, Road)], order: [Size]) -> Text {
-  var text = order.map(column => csv.column_names<Row>()[column]).join(",")
-  for (before, road) in rows {
-    closed_to = road.closed_to.map(vehicle => vehicle.word).join(" ")
-    cells: List<Text> = [road.name, road.from, road.to, "{road.minutes}", closed_to]
-    text.add("\n{before}{order.map(column => cells[column]).join(",")}")
-  }
-
-  text
-}
-
 // The desk closes some stretches of a chain of roads. It comments each old row out, and adds a new
 // one.
 test "a row that's commented out never gets a car past a closure" (seed: u64) {
@@ -119,7 +106,9 @@ test "a row that's commented out never gets a car past a closure" (seed: u64) {
 
     rng.shuffle(edit rows)
     rng.shuffle(edit order)
-    roads = parse(table_of(rows, order)) catch _ { continue }
+    var lines = csv_lines(rows.map(((_, road)) => road), order)
+    for at, (before, _) in rows { lines[at + 1].insert(0, before) }
+    roads = parse(lines.join("\n")) catch _ { continue }
     expect every at in 1..=3 { quickest_drive(roads, :car, "P0", "P{at}") is none }
   }
 }
@@ -214,17 +203,6 @@ fn random_roads(seed: u64) -> List<Road> {
   roads
 }
 
-// Each row has a blank line before it, so that a line's number isn't just a count of rows.
-fn spaced_table(roads: [Road]) -> Text {
-  header
-    + roads
-      .map(road => {
-        closed_to = road.closed_to.map(vehicle => vehicle.word).join(" ")
-        "\n{road.name},{road.from},{road.to},{road.minutes},{closed_to}\n"
-      })
-      .join("")
-}
-
 fn other_rows_of(roads: [Road], closed: Road) -> List<Road> {
   roads.filter(road => road != closed and road.name.to_int() == closed.name.to_int())
 }
@@ -239,7 +217,9 @@ fn first_mistake(roads: [Road]) -> Size? {
 
 test "a table is refused exactly when a closed row has a way round by its own road" (seed: u64) {
   roads = random_roads(seed)
-  read = parse(spaced_table(roads)) catch BadTable.overlaps(line, name, way) {
+
+  // Each row has a blank line before it, so that a line's number isn't just a count of rows.
+  read = parse(csv_lines(roads).join("\n\n")) catch BadTable.overlaps(line, name, way) {
     row = first_mistake(roads) else panic("the table has no mistake")
     expect line == 2 * row + 3 and name == roads[row].name and way.is_sorted()
     expect_quickest_way(roads, roads[row], way.map(other => roads[(other - 3) / 2]))

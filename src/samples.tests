@@ -20,6 +20,17 @@ pub fn coast() -> List<Road> {
   ]
 }
 
+// Returns the lines of a road table: the headings, and then a row for each road.
+pub fn csv_lines(roads: [Road], column_order: [Size] = [0, 1, 2, 3, 4]) -> List<Text> {
+  var rows: List<List<Text>> = [["road", "from", "to", "minutes", "closed_to"]]
+  for road in roads {
+    closed_to = road.closed_to.map(vehicle => vehicle.word).join(" ")
+    rows.push([road.name, road.from, road.to, "{road.minutes}", closed_to])
+  }
+
+  rows.map(cells => column_order.map(column => cells[column]).join(","))
+}
+
 // A day by car from Town and back, from 09:00 to 18:00, which is light from 11:00 to 15:00.
 pub fn winter_day(take sights: List<Sight>) -> Day {
   Day {
