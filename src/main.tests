@@ -16,9 +16,36 @@ fn run_on(road_table: [u8], day: [u8]) -> u8 {
   main()
 }
 
-// Runs the command on the example, with one piece of text replaced in both of its files.
-fn run_example(before: Str = "car", after: Str = "car") -> u8 {
-  run_on(example_roads.replace(before, after), example_day.replace(before, after))
+fn run_example() -> u8 { run_on(example_roads, example_day) }
+
+// These two run the example with a piece of text replaced in one of its files.
+fn run_with_day(before: Str, after: Str) -> u8 {
+  run_on(example_roads, example_day.replace(before, after))
+}
+
+fn run_with_roads(before: Str, after: Str) -> u8 {
+  run_on(example_roads.replace(before, after), example_day)
+}
+
+// Returns a day's JSON, given its sights as objects with commas between them. Any field that isn't
+// given is the example's.
+fn day_with(
+  sights: Str,
+  vehicle: Str = "car",
+  start: Str = "Reykjavík",
+  leave: Str = "09:30",
+  leave_later: Bool? = none,
+  lodging: Str = "Hella",
+  arrive_by: Str = "19:00",
+  sunrise: Str = "11:10",
+  sunset: Str = "15:55",
+) -> Text {
+  later_field = if leave_later is some(asked) { "\"leave_later\": {asked}," } else { "" }
+  """
+    \{"vehicle": "{vehicle}", "start": "{start}", "leave": "{leave}", {later_field}
+     "lodging": "{lodging}", "arrive_by": "{arrive_by}", "sunrise": "{sunrise}",
+     "sunset": "{sunset}", "sights": [{sights}]}
+    """
 }
 
 fn only_says(message: Str) -> Bool { Stdout.out == "" and Log.lines == ["daylight: {message}"] }
@@ -29,16 +56,23 @@ test "the example's plan is printed" {
 }
 
 test "a midsummer day runs past midnight, and a 4x4 may take a highland road" {
-  day = `
-    {"vehicle": "4x4", "start": "Geysir", "leave": "20:30", "lodging": "Flúðir",
-     "arrive_by": "26:30", "sunrise": "02:55", "sunset": "24:04", "sights": [
-      {"name": "Kerlingarfjöll", "place": "Kerlingarfjöll", "minutes": 70, "rating": 8,
-       "outdoor": true},
-      {"name": "Gullfoss", "place": "Gullfoss", "minutes": 44, "rating": 9, "outdoor": true},
-      {"name": "Puffin lookout", "place": "Stórhöfði", "minutes": 30, "rating": 7, "outdoor": true},
-      {"name": "Brúarfoss", "place": "Brúarfoss", "minutes": 60, "rating": 6, "outdoor": true}
-    ]}
+  sights = `
+    {"name": "Kerlingarfjöll", "place": "Kerlingarfjöll", "minutes": 70, "rating": 8,
+     "outdoor": true},
+    {"name": "Gullfoss", "place": "Gullfoss", "minutes": 44, "rating": 9, "outdoor": true},
+    {"name": "Puffin lookout", "place": "Stórhöfði", "minutes": 30, "rating": 7, "outdoor": true},
+    {"name": "Brúarfoss", "place": "Brúarfoss", "minutes": 60, "rating": 6, "outdoor": true}
     `
+  day = day_with(
+    sights,
+    vehicle: "4x4",
+    start: "Geysir",
+    leave: "20:30",
+    lodging: "Flúðir",
+    arrive_by: "26:30",
+    sunrise: "02:55",
+    sunset: "24:04",
+  )
   expect run_on(concat([example_roads, "22,Heimaey,Stórhöfði,10,\n"]), day) == 0
   expect Stdout.out == """
     From Geysir to Flúðir by 4x4, with daylight from 02:55 to 24:04
@@ -62,36 +96,33 @@ test "a midsummer day runs past midnight, and a 4x4 may take a highland road" {
 }
 
 test "a lodging that's cut off means no plan" {
-  expect run_example(`"Hella"`, `"Kerlingarfjöll"`) == 1
+  expect run_with_day(`"Hella"`, `"Kerlingarfjöll"`) == 1
   expect only_says("no road that's open to a car leads from Reykjavík to Kerlingarfjöll")
 }
 
 test "the message for a lodging that's cut off names the vehicle" {
-  day = `
-    {"vehicle": "camper", "start": "Reykjavík", "leave": "09:30", "lodging": "Kerlingarfjöll",
-     "arrive_by": "19:00", "sunrise": "11:10", "sunset": "15:55", "sights": []}
-    `
+  day = day_with("", vehicle: "camper", lodging: "Kerlingarfjöll")
   expect run_on(example_roads, day) == 1
   expect only_says("no road that's open to a camper leads from Reykjavík to Kerlingarfjöll")
 }
 
 test "a lodging that's too far means no plan" {
-  expect run_example("19:00", "10:50") == 1
+  expect run_with_day("19:00", "10:50") == 1
   expect only_says("even with no stops, you would reach Hella 5 min after 10:50")
 }
 
 test "a misspelled lodging is bad input" {
-  expect run_example(`"Hella"`, `"Hela"`) == 2
+  expect run_with_day(`"Hella"`, `"Hela"`) == 2
   expect only_says("day.json: Hela isn't in the road table")
 }
 
 test "a mistake in the day says where it is" {
-  expect run_example("11:10", "11.10") == 2
+  expect run_with_day("11:10", "11.10") == 2
   expect only_says(`day.json: "sunrise": must be a time from 00:00 to 47:59, such as 09:30`)
 }
 
 test "a mistake in the road table says where it is" {
-  expect run_example("40,all", "40,yes") == 2
+  expect run_with_roads("40,all", "40,yes") == 2
   expect only_says(
     `roads.csv: line 3: closed_to has "yes", which isn't car, 4x4, camper, bus or all`
   )
@@ -124,13 +155,8 @@ test "nothing is printed if Python raises an exception" {
 }
 
 test "a sight that's listed twice is bad input" {
-  expect run_example("Secret Lagoon", "geysir") == 2
+  expect run_with_day("Secret Lagoon", "geysir") == 2
   expect only_says("day.json: geysir is listed twice, and a sight's rating counts only once")
-}
-
-// Runs the command on the example, with one piece of text replaced in the day alone.
-fn run_with_day(before: Str, after: Str) -> u8 {
-  run_on(example_roads, example_day.replace(before, after))
 }
 
 test "a space or a character that can't be seen doesn't make a sight count twice" {
@@ -151,8 +177,7 @@ test "a place is found when its accent is typed as a character of its own" {
 }
 
 test "a slip of case in the table doesn't cut a road off" {
-  slipped = example_roads.replace("36,Reykjavík,Þingvellir", "36,Reykjavík,þingvellir")
-  expect run_on(slipped, example_day) == 2
+  expect run_with_roads("36,Reykjavík,Þingvellir", "36,Reykjavík,þingvellir") == 2
   expect only_says("roads.csv: line 3: Þingvellir is written as þingvellir on line 2")
 }
 
@@ -162,7 +187,7 @@ test "a closure that's typed without Icelandic letters isn't ignored" {
 }
 
 test "a place that's typed without Icelandic letters doesn't cut a road off" {
-  expect run_example("Reykholt,Flúðir", "Reykholt,Fludir") == 2
+  expect run_with_roads("Reykholt,Flúðir", "Reykholt,Fludir") == 2
   expect only_says("roads.csv: line 13: Fludir is written as Flúðir on line 11")
 }
 
@@ -258,19 +283,24 @@ test "a loop with no closure is accepted" {
 }
 
 test "a plan waits for opening hours and tours" {
-  day = `
-    {"vehicle": "car", "start": "Selfoss", "leave": "08:00", "lodging": "Vík",
-     "arrive_by": "16:00", "sunrise": "11:10", "sunset": "15:35", "sights": [
-      {"name": "Lava Centre", "place": "Hvolsvöllur", "minutes": 60, "rating": 5, "outdoor": false,
-       "open": ["09:00-17:00"]},
-      {"name": "Caves of Hella", "place": "Hella", "minutes": 60, "rating": 4, "outdoor": false,
-       "starts": ["08:00", "10:15", "16:00"]},
-      {"name": "Seljalandsfoss", "minutes": 40, "rating": 8, "outdoor": true},
-      {"name": "Skógar Museum", "place": "Skógafoss", "minutes": 90, "rating": 6, "outdoor": false,
-       "open": ["10:00-11:00", "13:00-14:30"]},
-      {"name": "Reynisfjara", "place": "Vík", "minutes": 45, "rating": 3, "outdoor": true}
-    ]}
+  sights = `
+    {"name": "Lava Centre", "place": "Hvolsvöllur", "minutes": 60, "rating": 5, "outdoor": false,
+     "open": ["09:00-17:00"]},
+    {"name": "Caves of Hella", "place": "Hella", "minutes": 60, "rating": 4, "outdoor": false,
+     "starts": ["08:00", "10:15", "16:00"]},
+    {"name": "Seljalandsfoss", "minutes": 40, "rating": 8, "outdoor": true},
+    {"name": "Skógar Museum", "place": "Skógafoss", "minutes": 90, "rating": 6, "outdoor": false,
+     "open": ["10:00-11:00", "13:00-14:30"]},
+    {"name": "Reynisfjara", "place": "Vík", "minutes": 45, "rating": 3, "outdoor": true}
     `
+  day = day_with(
+    sights,
+    start: "Selfoss",
+    leave: "08:00",
+    lodging: "Vík",
+    arrive_by: "16:00",
+    sunset: "15:35",
+  )
   expect run_on(example_roads, day) == 0
   expect Stdout.out == """
     From Selfoss to Vík by car, with daylight from 11:10 to 15:35
@@ -301,15 +331,20 @@ test "a plan waits for opening hours and tours" {
 }
 
 test "a plan waits for a tour, if using the wait would take more driving" {
-  day = `
-    {"vehicle": "bus", "start": "Selfoss", "leave": "09:00", "lodging": "Vík",
-     "arrive_by": "16:00", "sunrise": "11:10", "sunset": "15:55", "sights": [
-      {"name": "Lava Centre", "place": "Hvolsvöllur", "minutes": 60, "rating": 5, "outdoor": false,
-       "open": ["09:00-17:00"]},
-      {"name": "Caves of Hella", "place": "Hella", "minutes": 60, "rating": 5, "outdoor": false,
-       "starts": ["11:00"]}
-    ]}
+  sights = `
+    {"name": "Lava Centre", "place": "Hvolsvöllur", "minutes": 60, "rating": 5, "outdoor": false,
+     "open": ["09:00-17:00"]},
+    {"name": "Caves of Hella", "place": "Hella", "minutes": 60, "rating": 5, "outdoor": false,
+     "starts": ["11:00"]}
     `
+  day = day_with(
+    sights,
+    vehicle: "bus",
+    start: "Selfoss",
+    leave: "09:00",
+    lodging: "Vík",
+    arrive_by: "16:00",
+  )
   expect run_on(example_roads, day) == 0
   expect Stdout.out == """
     From Selfoss to Vík by bus, with daylight from 11:10 to 15:55
@@ -331,24 +366,22 @@ test "a plan waits for a tour, if using the wait would take more driving" {
 }
 
 test "sights that their times keep out" {
-  day = `
-    {"vehicle": "car", "start": "Hella", "leave": "09:00", "lodging": "Hella",
-     "arrive_by": "19:00", "sunrise": "11:10", "sunset": "15:55", "sights": [
-      {"name": "Kerlingarfjöll", "minutes": 60, "rating": 9, "outdoor": true, "open": []},
-      {"name": "Skógar Museum", "place": "Skógafoss", "minutes": 60, "rating": 8, "outdoor": false,
-       "open": []},
-      {"name": "Caves of Hella", "place": "Hella", "minutes": 60, "rating": 7, "outdoor": false,
-       "open": ["10:00-16:00"], "starts": ["09:30", "15:30"]},
-      {"name": "Glacier walk", "place": "Skógafoss", "minutes": 180, "rating": 6, "outdoor": true,
-       "starts": ["09:00", "14:00"]},
-      {"name": "Lava Show", "place": "Vík", "minutes": 50, "rating": 5, "outdoor": false,
-       "starts": ["10:00"]},
-      {"name": "Seljalandsfoss", "minutes": 40, "rating": 4, "outdoor": true,
-       "open": ["09:00-11:50"]},
-      {"name": "Lava Centre", "place": "Hvolsvöllur", "minutes": 60, "rating": 3, "outdoor": false,
-       "open": ["09:00-10:12"]}
-    ]}
+  sights = `
+    {"name": "Kerlingarfjöll", "minutes": 60, "rating": 9, "outdoor": true, "open": []},
+    {"name": "Skógar Museum", "place": "Skógafoss", "minutes": 60, "rating": 8, "outdoor": false,
+     "open": []},
+    {"name": "Caves of Hella", "place": "Hella", "minutes": 60, "rating": 7, "outdoor": false,
+     "open": ["10:00-16:00"], "starts": ["09:30", "15:30"]},
+    {"name": "Glacier walk", "place": "Skógafoss", "minutes": 180, "rating": 6, "outdoor": true,
+     "starts": ["09:00", "14:00"]},
+    {"name": "Lava Show", "place": "Vík", "minutes": 50, "rating": 5, "outdoor": false,
+     "starts": ["10:00"]},
+    {"name": "Seljalandsfoss", "minutes": 40, "rating": 4, "outdoor": true,
+     "open": ["09:00-11:50"]},
+    {"name": "Lava Centre", "place": "Hvolsvöllur", "minutes": 60, "rating": 3, "outdoor": false,
+     "open": ["09:00-10:12"]}
     `
+  day = day_with(sights, start: "Hella", leave: "09:00")
   expect run_on(example_roads, day) == 0
   expect Stdout.out == """
     From Hella to Hella by car, with daylight from 11:10 to 15:55
@@ -388,20 +421,17 @@ test "a mistake in a sight's times names the sight" {
 }
 
 test "a booking is in the plan, though it's rated lowest" {
-  day = `
-    {"vehicle": "car", "start": "Reykjavík", "leave": "09:30", "lodging": "Hella",
-     "arrive_by": "19:00", "sunrise": "11:10", "sunset": "15:55", "sights": [
-      {"name": "Þingvellir", "minutes": 90, "rating": 8, "outdoor": true},
-      {"name": "Geysir", "minutes": 75, "rating": 7, "outdoor": true},
-      {"name": "Gullfoss", "minutes": 50, "rating": 9, "outdoor": true},
-      {"name": "Kerið", "minutes": 40, "rating": 3, "outdoor": true},
-      {"name": "Secret Lagoon", "place": "Flúðir", "minutes": 75, "rating": 2, "outdoor": true,
-       "open": ["10:00-19:00"], "booked": "13:00"},
-      {"name": "Lava Centre", "place": "Hvolsvöllur", "minutes": 60, "rating": 5, "outdoor": false,
-       "open": ["09:00-17:00"]}
-    ]}
+  sights = `
+    {"name": "Þingvellir", "minutes": 90, "rating": 8, "outdoor": true},
+    {"name": "Geysir", "minutes": 75, "rating": 7, "outdoor": true},
+    {"name": "Gullfoss", "minutes": 50, "rating": 9, "outdoor": true},
+    {"name": "Kerið", "minutes": 40, "rating": 3, "outdoor": true},
+    {"name": "Secret Lagoon", "place": "Flúðir", "minutes": 75, "rating": 2, "outdoor": true,
+     "open": ["10:00-19:00"], "booked": "13:00"},
+    {"name": "Lava Centre", "place": "Hvolsvöllur", "minutes": 60, "rating": 5, "outdoor": false,
+     "open": ["09:00-17:00"]}
     `
-  expect run_on(example_roads, day) == 0
+  expect run_on(example_roads, day_with(sights)) == 0
   expect Stdout.out == """
     From Reykjavík to Hella by car, with daylight from 11:10 to 15:55
 
@@ -432,18 +462,16 @@ test "a booking is in the plan, though it's rated lowest" {
 }
 
 test "two bookings are kept, and may be what keeps a sight out" {
-  day = `
-    {"vehicle": "car", "start": "Selfoss", "leave": "09:00", "lodging": "Selfoss",
-     "arrive_by": "18:00", "sunrise": "11:10", "sunset": "15:55", "sights": [
-      {"name": "Fontana", "place": "Laugarvatn", "minutes": 75, "rating": 4, "outdoor": false,
-       "booked": "15:00"},
-      {"name": "Kerið", "minutes": 40, "rating": 3, "outdoor": true},
-      {"name": "Friðheimar", "place": "Reykholt", "minutes": 60, "rating": 6, "outdoor": false,
-       "booked": "12:00"},
-      {"name": "Geysir", "minutes": 50, "rating": 7, "outdoor": true},
-      {"name": "Gullfoss", "minutes": 55, "rating": 9, "outdoor": true}
-    ]}
+  sights = `
+    {"name": "Fontana", "place": "Laugarvatn", "minutes": 75, "rating": 4, "outdoor": false,
+     "booked": "15:00"},
+    {"name": "Kerið", "minutes": 40, "rating": 3, "outdoor": true},
+    {"name": "Friðheimar", "place": "Reykholt", "minutes": 60, "rating": 6, "outdoor": false,
+     "booked": "12:00"},
+    {"name": "Geysir", "minutes": 50, "rating": 7, "outdoor": true},
+    {"name": "Gullfoss", "minutes": 55, "rating": 9, "outdoor": true}
     `
+  day = day_with(sights, start: "Selfoss", leave: "09:00", lodging: "Selfoss", arrive_by: "18:00")
   expect run_on(example_roads, day) == 0
   expect Stdout.out == """
     From Selfoss to Selfoss by car, with daylight from 11:10 to 15:55
@@ -475,44 +503,35 @@ test "two bookings are kept, and may be what keeps a sight out" {
 }
 
 test "a booking that's too soon after another means no plan" {
-  day = `
-    {"vehicle": "car", "start": "Reykjavík", "leave": "09:30", "lodging": "Hella",
-     "arrive_by": "19:00", "sunrise": "11:10", "sunset": "15:55", "sights": [
-      {"name": "Secret Lagoon", "place": "Flúðir", "minutes": 75, "rating": 6, "outdoor": true,
-       "booked": "13:00"},
-      {"name": "Fontana", "place": "Laugarvatn", "minutes": 75, "rating": 4, "outdoor": false,
-       "booked": "11:10"}
-    ]}
+  sights = `
+    {"name": "Secret Lagoon", "place": "Flúðir", "minutes": 75, "rating": 6, "outdoor": true,
+     "booked": "13:00"},
+    {"name": "Fontana", "place": "Laugarvatn", "minutes": 75, "rating": 4, "outdoor": false,
+     "booked": "11:10"}
     `
-  expect run_on(example_roads, day) == 1
+  expect run_on(example_roads, day_with(sights)) == 1
   expect only_says(
     "the booking for Secret Lagoon at 13:00 can't be kept: you would reach it 20 min after its last possible start (13:00)"
   )
 }
 
 test "a booking that would end in the dark means no plan" {
-  day = `
-    {"vehicle": "car", "start": "Reykjavík", "leave": "09:30", "lodging": "Hella",
-     "arrive_by": "19:00", "sunrise": "11:10", "sunset": "15:55", "sights": [
-      {"name": "Secret Lagoon", "place": "Flúðir", "minutes": 75, "rating": 6, "outdoor": true,
-       "booked": "14:41"}
-    ]}
+  sights = `
+    {"name": "Secret Lagoon", "place": "Flúðir", "minutes": 75, "rating": 6, "outdoor": true,
+     "booked": "14:41"}
     `
-  expect run_on(example_roads, day) == 1
+  expect run_on(example_roads, day_with(sights)) == 1
   expect only_says(
     "the booking for Secret Lagoon at 14:41 can't be kept: no visit of 75 min fits its times in daylight"
   )
 }
 
 test "a booking that's too late for the lodging means no plan" {
-  day = `
-    {"vehicle": "car", "start": "Reykjavík", "leave": "09:30", "lodging": "Hella",
-     "arrive_by": "19:00", "sunrise": "11:10", "sunset": "15:55", "sights": [
-      {"name": "Fontana", "place": "Laugarvatn", "minutes": 75, "rating": 4, "outdoor": false,
-       "booked": "16:30"}
-    ]}
+  sights = `
+    {"name": "Fontana", "place": "Laugarvatn", "minutes": 75, "rating": 4, "outdoor": false,
+     "booked": "16:30"}
     `
-  expect run_on(example_roads, day) == 1
+  expect run_on(example_roads, day_with(sights)) == 1
   expect only_says(
     "the booking for Fontana at 16:30 can't be kept: you would reach the lodging 25 min late"
   )
@@ -527,16 +546,13 @@ test "a booking behind a closed road means no plan" {
 }
 
 test "a booking behind a closed road is named after an earlier one that can be kept" {
-  day = `
-    {"vehicle": "car", "start": "Reykjavík", "leave": "09:30", "lodging": "Hella",
-     "arrive_by": "19:00", "sunrise": "11:10", "sunset": "15:55", "sights": [
-      {"name": "Hot spring walk", "place": "Kerlingarfjöll", "minutes": 60, "rating": 8,
-       "outdoor": true, "booked": "13:00"},
-      {"name": "Fontana", "place": "Laugarvatn", "minutes": 75, "rating": 4, "outdoor": false,
-       "booked": "11:00"}
-    ]}
+  sights = `
+    {"name": "Hot spring walk", "place": "Kerlingarfjöll", "minutes": 60, "rating": 8,
+     "outdoor": true, "booked": "13:00"},
+    {"name": "Fontana", "place": "Laugarvatn", "minutes": 75, "rating": 4, "outdoor": false,
+     "booked": "11:00"}
     `
-  expect run_on(example_roads, day) == 1
+  expect run_on(example_roads, day_with(sights)) == 1
   expect only_says(
     "the booking for Hot spring walk at 13:00 can't be kept: every way there is closed to a car: "
       + "road F35 between Gullfoss and Kerlingarfjöll"
@@ -544,13 +560,11 @@ test "a booking behind a closed road is named after an earlier one that can be k
 }
 
 test "a lodging that's too far is reported ahead of a booking" {
-  day = `
-    {"vehicle": "car", "start": "Reykjavík", "leave": "09:30", "lodging": "Hella",
-     "arrive_by": "10:54", "sunrise": "11:10", "sunset": "15:55", "sights": [
-      {"name": "Fontana", "place": "Laugarvatn", "minutes": 75, "rating": 4, "outdoor": false,
-       "booked": "09:00"}
-    ]}
+  sights = `
+    {"name": "Fontana", "place": "Laugarvatn", "minutes": 75, "rating": 4, "outdoor": false,
+     "booked": "09:00"}
     `
+  day = day_with(sights, arrive_by: "10:54")
   expect run_on(example_roads, day) == 1
   expect only_says("even with no stops, you would reach Hella 1 min after 10:54")
 }
@@ -574,16 +588,22 @@ test "a leave_later that isn't true, false or null is bad input" {
 }
 
 test "the waits are added up, and the old planner and the obstacles still go by leave" {
-  day = `
-    {"vehicle": "car", "start": "Selfoss", "leave": "08:00", "leave_later": true,
-     "lodging": "Vík", "arrive_by": "13:00", "sunrise": "11:10", "sunset": "15:35", "sights": [
-      {"name": "Lava Centre", "place": "Hvolsvöllur", "minutes": 60, "rating": 5, "outdoor": false,
-       "open": ["09:00-17:00"]},
-      {"name": "Seljalandsfoss", "minutes": 40, "rating": 8, "outdoor": true},
-      {"name": "Caves of Hella", "place": "Hella", "minutes": 90, "rating": 3, "outdoor": false,
-       "starts": ["08:30"]}
-    ]}
+  sights = `
+    {"name": "Lava Centre", "place": "Hvolsvöllur", "minutes": 60, "rating": 5, "outdoor": false,
+     "open": ["09:00-17:00"]},
+    {"name": "Seljalandsfoss", "minutes": 40, "rating": 8, "outdoor": true},
+    {"name": "Caves of Hella", "place": "Hella", "minutes": 90, "rating": 3, "outdoor": false,
+     "starts": ["08:30"]}
     `
+  day = day_with(
+    sights,
+    start: "Selfoss",
+    leave: "08:00",
+    leave_later: true,
+    lodging: "Vík",
+    arrive_by: "13:00",
+    sunset: "15:35",
+  )
   expect run_on(example_roads, day) == 0
   expect Stdout.out == """
     From Selfoss to Vík by car, with daylight from 11:10 to 15:35
@@ -608,15 +628,21 @@ test "the waits are added up, and the old planner and the obstacles still go by 
 }
 
 test "setting off later for a booking" {
-  day = `
-    {"vehicle": "car", "start": "Selfoss", "leave": "09:00", "leave_later": true,
-     "lodging": "Selfoss", "arrive_by": "18:00", "sunrise": "11:10", "sunset": "15:35", "sights": [
-      {"name": "Secret Lagoon", "place": "Flúðir", "minutes": 75, "rating": 6, "outdoor": true,
-       "booked": "13:00"},
-      {"name": "Friðheimar", "place": "Reykholt", "minutes": 60, "rating": 4, "outdoor": false,
-       "open": ["14:00-17:00"]}
-    ]}
+  sights = `
+    {"name": "Secret Lagoon", "place": "Flúðir", "minutes": 75, "rating": 6, "outdoor": true,
+     "booked": "13:00"},
+    {"name": "Friðheimar", "place": "Reykholt", "minutes": 60, "rating": 4, "outdoor": false,
+     "open": ["14:00-17:00"]}
     `
+  day = day_with(
+    sights,
+    start: "Selfoss",
+    leave: "09:00",
+    leave_later: true,
+    lodging: "Selfoss",
+    arrive_by: "18:00",
+    sunset: "15:35",
+  )
   expect run_on(example_roads, day) == 0
   expect Stdout.out == """
     From Selfoss to Selfoss by car, with daylight from 11:10 to 15:35
@@ -639,15 +665,21 @@ test "setting off later for a booking" {
 }
 
 test "setting off later stops short of a later tour, and the wait that's left is shown" {
-  day = `
-    {"vehicle": "car", "start": "Selfoss", "leave": "09:10", "leave_later": true,
-     "lodging": "Vík", "arrive_by": "18:00", "sunrise": "11:10", "sunset": "15:35", "sights": [
-      {"name": "Caves of Hella", "place": "Hella", "minutes": 60, "rating": 4, "outdoor": false,
-       "starts": ["10:00", "12:00"]},
-      {"name": "Lava Centre", "place": "Hvolsvöllur", "minutes": 60, "rating": 5, "outdoor": false,
-       "open": ["11:45-17:00"]}
-    ]}
+  sights = `
+    {"name": "Caves of Hella", "place": "Hella", "minutes": 60, "rating": 4, "outdoor": false,
+     "starts": ["10:00", "12:00"]},
+    {"name": "Lava Centre", "place": "Hvolsvöllur", "minutes": 60, "rating": 5, "outdoor": false,
+     "open": ["11:45-17:00"]}
     `
+  day = day_with(
+    sights,
+    start: "Selfoss",
+    leave: "09:10",
+    leave_later: true,
+    lodging: "Vík",
+    arrive_by: "18:00",
+    sunset: "15:35",
+  )
   expect run_on(example_roads, day) == 0
   expect Stdout.out == """
     From Selfoss to Vík by car, with daylight from 11:10 to 15:35
@@ -670,13 +702,18 @@ test "setting off later stops short of a later tour, and the wait that's left is
 }
 
 test "setting off is shown even if the first stop is at the start" {
-  day = `
-    {"vehicle": "car", "start": "Reykjavík", "leave": "08:30", "leave_later": true,
-     "lodging": "Selfoss", "arrive_by": "14:00", "sunrise": "11:10", "sunset": "15:35", "sights": [
-      {"name": "National Museum", "place": "Reykjavík", "minutes": 75, "rating": 7, "outdoor": false,
-       "open": ["10:00-17:00"]}
-    ]}
+  sights = `
+    {"name": "National Museum", "place": "Reykjavík", "minutes": 75, "rating": 7, "outdoor": false,
+     "open": ["10:00-17:00"]}
     `
+  day = day_with(
+    sights,
+    leave: "08:30",
+    leave_later: true,
+    lodging: "Selfoss",
+    arrive_by: "14:00",
+    sunset: "15:35",
+  )
   expect run_on(example_roads, day) == 0
   expect Stdout.out == """
     From Reykjavík to Selfoss by car, with daylight from 11:10 to 15:35
@@ -694,12 +731,18 @@ test "setting off is shown even if the first stop is at the start" {
 }
 
 test "a plan with no wait has no line for setting off" {
-  day = `
-    {"vehicle": "car", "start": "Selfoss", "leave": "10:08", "leave_later": true,
-     "lodging": "Vík", "arrive_by": "18:00", "sunrise": "11:10", "sunset": "15:35", "sights": [
-      {"name": "Seljalandsfoss", "minutes": 40, "rating": 8, "outdoor": true}
-    ]}
+  sights = `
+    {"name": "Seljalandsfoss", "minutes": 40, "rating": 8, "outdoor": true}
     `
+  day = day_with(
+    sights,
+    start: "Selfoss",
+    leave: "10:08",
+    leave_later: true,
+    lodging: "Vík",
+    arrive_by: "18:00",
+    sunset: "15:35",
+  )
   expect run_on(example_roads, day) == 0
   expect Stdout.out == """
     From Selfoss to Vík by car, with daylight from 11:10 to 15:35
@@ -719,12 +762,18 @@ test "a plan with no wait has no line for setting off" {
 }
 
 test "a visitor who doesn't want to leave later waits" {
-  day = `
-    {"vehicle": "car", "start": "Selfoss", "leave": "09:00", "leave_later": false,
-     "lodging": "Vík", "arrive_by": "18:00", "sunrise": "11:10", "sunset": "15:35", "sights": [
-      {"name": "Seljalandsfoss", "minutes": 40, "rating": 8, "outdoor": true}
-    ]}
+  sights = `
+    {"name": "Seljalandsfoss", "minutes": 40, "rating": 8, "outdoor": true}
     `
+  day = day_with(
+    sights,
+    start: "Selfoss",
+    leave: "09:00",
+    leave_later: false,
+    lodging: "Vík",
+    arrive_by: "18:00",
+    sunset: "15:35",
+  )
   expect run_on(example_roads, day) == 0
   expect Stdout.out == """
     From Selfoss to Vík by car, with daylight from 11:10 to 15:35
@@ -744,10 +793,7 @@ test "a visitor who doesn't want to leave later waits" {
     """
 }
 
-const day_to_thingvellir = `
-  {"vehicle": "car", "start": "Reykjavík", "leave": "09:30", "lodging": "Þingvellir",
-   "arrive_by": "19:00", "sunrise": "11:10", "sunset": "15:55", "sights": []}
-  `
+const day_to_thingvellir = day_with("", lodging: "Þingvellir")
 
 test "a closure under a heading with a line break isn't ignored" {
   road_table = each(
@@ -788,10 +834,7 @@ test "a # later in a road's name is part of it" {
     """
 }
 
-const day_to_reykholt = `
-  {"vehicle": "car", "start": "Selfoss", "leave": "09:30", "lodging": "Reykholt",
-   "arrive_by": "19:00", "sunrise": "11:10", "sunset": "15:55", "sights": []}
-  `
+const day_to_reykholt = day_with("", start: "Selfoss", lodging: "Reykholt")
 
 test "rows that are commented out aren't driven when a place is the first column" {
   road_table = """
@@ -833,14 +876,7 @@ fn reykjavik_day(arrive_by: Str, town_sights: Size, others: Str) -> Text {
       + `", "place": "Reykjavík", "minutes": 30, "rating": 1, "outdoor": false},`
   })
 
-  `{"vehicle": "car", "start": "Reykjavík", "leave": "09:00", "lodging": "Reykjavík",`
-    + `"sunrise": "11:10", "sunset": "15:55", "arrive_by": "`
-    + arrive_by
-    + `",`
-    + `"sights": [`
-    + town.join("")
-    + others
-    + `]}`
+  day_with(town.join("") + others, leave: "09:00", lodging: "Reykjavík", arrive_by: arrive_by)
 }
 
 fn says_enjoyment(summary: Str) -> Bool {
