@@ -1,6 +1,8 @@
 import ./days { Day, Sight, Span }
+import ./drawn { each_trip }
+import ./models { can_start }
 import ./planner
-import ./samples { can_start, coast, museum, outdoors, trip_on, winter_day }
+import ./samples { coast, museum, outdoors, trip_on, winter_day }
 
 // Plans a day that leaves at 09:00, and returns when it sets off and when each visit then begins.
 fn times_of(sights: [Sight]) -> (Int, List<Minute>) {
@@ -83,7 +85,7 @@ fn modeled(day: Day, steps: [Step]) -> List<Step> {
 }
 
 test "the delay is the sum of the waits, or the most minutes that cost nothing" (seed: u64) {
-  (roads, day) = samples.each_trip(seed, 7)
+  (roads, day) = each_trip(seed, 7)
   made = planner.plan(roads, day) catch planner.NoPlan(_) { return }
   for planned in [made.chosen, made.nearest_next] {
     expect put_off(trip_on(roads, day), planned).steps == modeled(day, planned.steps)

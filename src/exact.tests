@@ -1,8 +1,10 @@
 import random
 import ./clock { Minute }
 import ./days { Day, Sight }
+import ./drawn { each_trip, shuffled_sights }
+import ./models { best_possible }
 import ./roads { Road }
-import ./samples { best_possible, coast, museum, each_trip, shuffled_sights, trip_on, winter_day }
+import ./samples { coast, museum, trip_on, winter_day }
 
 fn more_than(trip: Trip, enjoyment: Int) -> Tour? {
   Orders.of(trip, try Shortlist.of(trip)).most_enjoyable_above(trip, enjoyment)

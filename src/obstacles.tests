@@ -1,11 +1,10 @@
 import ./clock { Minute, minute_count }
 import ./days { Day, Sight, Span }
+import ./drawn { random_trip, shuffled_sights, timed_trip }
+import ./models { can_start, fits, is_timed, minutes_short, quickest_drive }
 import ./overruns { LateVisit }
 import ./roads { Road }
-import ./samples {
-  can_start, coast, fits, is_timed, timed_trip, minutes_short, museum, outdoors, quickest_drive,
-  random_trip, trip_on, winter_day,
-}
+import ./samples { coast, museum, outdoors, trip_on, winter_day }
 
 // Finds the obstacle to adding the last sight, when the others are visited in the order given.
 fn obstacle_to_last(sights: List<Sight>, roads: List<Road> = coast()) -> Obstacle? {
@@ -130,7 +129,8 @@ fn possible_starts(day: Day, sight: Sight) -> List<Minute> {
   List.filled_by(minute_count, start => Minute(start)).filter(start => can_start(day, sight, start))
 }
 
-// A plain model of an overrun, from the ticket's words.
+// A plain model of an overrun. A stop with times overruns by how long after its last possible start
+// it's reached, and any other outdoor stop by how long after sunset it ends.
 fn modeled_overrun(trip: Trip, stops: [Size]) -> Overrun {
   var here = trip.start(), now: Int = trip.day.leave, visits = List<LateVisit>()
   for stop in stops {
@@ -180,7 +180,7 @@ test "on a day with times, each obstacle is the plain model's" (seed: u64) {
   trip = trip_on(roads, day)
   if not trip.can_reach(trip.lodging()) { return }
   var stops = List<Size>()
-  for sight in samples.shuffled_sights(trip, seed) {
+  for sight in shuffled_sights(trip, seed) {
     expect find(trip, stops, sight) == modeled_obstacle(trip, stops, sight)
     orders = List.filled_by(stops.size + 1, at => stops[..at] + [sight] + stops[at..])
     stops = orders.first_where(order => fits(trip, order)) else continue

@@ -1,6 +1,6 @@
-import ./samples {
-  coast, each_trip, modeled_drives, nearest_next, outdoors, random_trip, winter_day,
-}
+import ./drawn { each_trip, random_trip }
+import ./models { modeled_drives, nearest_next }
+import ./samples { coast, outdoors, winter_day }
 
 test "the old planner takes the nearest sight, whatever its rating" {
   day = winter_day([outdoors("Beach", 200, 10), outdoors("Falls", 60, 1), outdoors("Hut", 5, 5)])

@@ -1,7 +1,9 @@
 import random
 import ./days { Sight }
+import ./drawn { each_trip, random_trip, shuffled_sights, town_and_country }
+import ./models { best_possible, fits, modeled_drives, quickest_drive }
 import ./old_planner { Answer }
-import ./samples { coast, outdoors, quickest_drive, random_trip, winter_day }
+import ./samples { coast, museum, outdoors, trip_on, winter_day }
 
 fn beach_day() -> Day {
   winter_day([outdoors("Beach", 60, 5), outdoors("Hut", 10, 9)])
@@ -98,7 +100,7 @@ test "a wrong time for a drive that no plan takes can't become an obstacle" {
 test "any one drive time that's wrong is refused" (seed: u64, one: u8, other: u8, minutes: Size?) {
   (roads, day) = random_trip(seed, 4)
   (from, to) = (Size(one % 6), Size(other % 6))
-  if samples.modeled_drives(roads, day)[from][to] == minutes { return }
+  if modeled_drives(roads, day)[from][to] == minutes { return }
   misreport(roads, day, from, to, minutes)
   expect plan(roads, day) fails FailedCheck {}
 }
@@ -110,13 +112,13 @@ test "whatever stops Python gives, they're refused just if they can't be followe
   order: List<SmallIndex>,
 ) {
   (roads, day) = random_trip(seed, 4)
-  trip = samples.trip_on(roads, day)
-  if not trip.can_reach(trip.lodging()) or not samples.fits(trip, []) { return }
+  trip = trip_on(roads, day)
+  if not trip.can_reach(trip.lodging()) or not fits(trip, []) { return }
   stops = order.first_items(3).map(stop => Size(stop))
   OldPlanner.plan.answer_next(Answer { ..OldPlanner.plan(roads, day), order: stops })
   if stops.all(
     stop => stop < 4 and stops.count(other => other == stop) == 1 and trip.can_reach(stop)
-  ) and samples.fits(trip, stops) {
+  ) and fits(trip, stops) {
     expect plan(roads, day).nearest_next.stops() == stops
   } else {
     expect plan(roads, day) fails FailedCheck {}
@@ -138,7 +140,7 @@ test "there's a plan whenever the lodging can be reached on time" (seed: u64) {
       expect plan(roads, day) fails NoPlan.too_far(day.leave + minutes)
     some(_) => {
       made = plan(roads, day)
-      expect made.nearest_next.stops() == samples.nearest_next(roads, day)
+      expect made.nearest_next.stops() == models.nearest_next(roads, day)
       listed = made.chosen.stops() + made.omissions.map(omission => omission.sight)
       expect listed.sorted() == [0, 1, 2, 3, 4, 5]
     }
@@ -154,10 +156,10 @@ fn merit(plan: Itinerary) -> (Int, Int) {
 test "there's a plan just if some order keeps every booking, and it's the best of those" (
   seed: u64,
 ) {
-  (roads, day) = samples.each_trip(seed, 7)
-  trip = samples.trip_on(roads, day)
-  if not trip.can_reach(trip.lodging()) or not samples.fits(trip, []) { return }
-  best = samples.best_possible(trip, [], samples.shuffled_sights(trip, seed))
+  (roads, day) = each_trip(seed, 7)
+  trip = trip_on(roads, day)
+  if not trip.can_reach(trip.lodging()) or not fits(trip, []) { return }
+  best = best_possible(trip, [], shuffled_sights(trip, seed))
   if best.0 < 0 {
     expect plan(roads, day) fails NoPlan.booking(_)
     return
@@ -165,7 +167,7 @@ test "there's a plan just if some order keeps every booking, and it's the best o
 
   made = plan(roads, day)
   expect merit(made.chosen) == best
-  expect made.nearest_next.stops() == samples.nearest_next(roads, day)
+  expect made.nearest_next.stops() == models.nearest_next(roads, day)
 }
 
 test "the lodging's reasons for no plan come before a booking's" {
@@ -215,7 +217,7 @@ test "a sight isn't left out when another order has room for it" {
       outdoors("P18", 10, 7),
       outdoors("P19", 10, 5),
       outdoors("P4", 15, 10),
-      samples.museum("P19", 20, 9),
+      museum("P19", 20, 9),
       outdoors("P0", 30, 2),
       outdoors("P8", 20, 7),
     ],
@@ -280,7 +282,7 @@ test "the plan is as enjoyable as a tour that's known to fit" (seed: u64) {
 fn top_20(trip: Trip) -> List<Size> {
   var ranked = List<(Bool, Int, Size)>()
   for index, sight in trip.day.sights {
-    if trip.can_reach(index) and samples.fits(trip, [index]) {
+    if trip.can_reach(index) and fits(trip, [index]) {
       ranked.push((sight.booked is none, -Int(sight.rating), index))
     }
   }
@@ -291,9 +293,9 @@ fn top_20(trip: Trip) -> List<Size> {
 test "no plan from the top 20 sights is better, however many small ones are listed" {
   set_time_limit(120s)
   for seed in 0..40 {
-    (roads, day) = samples.town_and_country(u64(seed), if seed < 20 { 17 + seed } else { 16 })
-    trip = samples.trip_on(roads, day)
-    best = samples.best_possible(trip, [], top_20(trip))
+    (roads, day) = town_and_country(u64(seed), if seed < 20 { 17 + seed } else { 16 })
+    trip = trip_on(roads, day)
+    best = best_possible(trip, [], top_20(trip))
     expect (seed, merit(plan(roads, day).chosen)) >= (seed, best)
   }
 }

@@ -1,6 +1,7 @@
 import csv
 import random
-import ./samples { csv_lines, quickest_drive }
+import ./models { quickest_drive }
+import ./samples { csv_lines }
 
 const header = "road,from,to,minutes,closed_to\n"
 

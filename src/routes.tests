@@ -1,4 +1,6 @@
-import ./samples { coast, quickest_drive, random_trip }
+import ./drawn { random_trip }
+import ./models { quickest_drive }
+import ./samples { coast }
 
 test "a drive takes the shortest way, and a place off the roads leads only to itself" {
   network = Network.of(coast())

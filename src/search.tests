@@ -1,7 +1,7 @@
 import ./days { Day, Sight }
-import ./samples {
-  best_possible, coast, museum, outdoors, random_trip, shuffled_sights, trip_on, winter_day,
-}
+import ./drawn { booked_trip, random_trip, shuffled_sights }
+import ./models { best_possible, bookings_left, fits_with_bookings }
+import ./samples { coast, museum, outdoors, trip_on, winter_day }
 
 fn improved(day: Day, stops: List<Size>) -> List<Size> {
   trip = trip_on(coast(), day)
@@ -33,11 +33,11 @@ test "a booking stays, whatever it costs" {
 }
 
 test "no round drops a booking" (seed: u64) {
-  (roads, day) = samples.booked_trip(seed, 8)
+  (roads, day) = booked_trip(seed, 8)
   trip = trip_on(roads, day)
-  if not trip.can_reach(trip.lodging()) or not samples.fits_with_bookings(trip, []) { return }
-  first = Tour.of(trip, samples.bookings_left(day, [])) else panic("the bookings fit")
-  expect samples.bookings_left(day, improve(trip, first).stops) == []
+  if not trip.can_reach(trip.lodging()) or not fits_with_bookings(trip, []) { return }
+  first = Tour.of(trip, bookings_left(day, [])) else panic("the bookings fit")
+  expect bookings_left(day, improve(trip, first).stops) == []
 }
 
 // The seeds are fixed because the search doesn't promise the best tour on every day.
@@ -61,10 +61,10 @@ test "on 300 sample days with times and bookings, the best tour has the least dr
   var days_tried = 0, seed: u64 = 0
   while days_tried < 300 {
     seed += 1
-    (roads, day) = samples.booked_trip(seed, 9)
+    (roads, day) = booked_trip(seed, 9)
     trip = trip_on(roads, day)
-    if not trip.can_reach(trip.lodging()) or not samples.fits_with_bookings(trip, []) { continue }
-    first = Tour.of(trip, samples.bookings_left(day, [])) else panic("the bookings fit")
+    if not trip.can_reach(trip.lodging()) or not fits_with_bookings(trip, []) { continue }
+    first = Tour.of(trip, bookings_left(day, [])) else panic("the bookings fit")
     tour = best_tour(trip, first)
     expect (seed, (tour.enjoyment, -tour.driving))
       == (seed, best_possible(trip, [], shuffled_sights(trip, seed)))

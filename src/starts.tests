@@ -1,5 +1,7 @@
 import ./days { Span }
-import ./samples { can_start, outdoors, timed_trip, winter_day }
+import ./drawn { timed_trip }
+import ./models { can_start }
+import ./samples { outdoors, winter_day }
 
 test "an arrival waits for the next tour that ends by closing time and by sunset" {
   open = [Span { opens: 600, closes: 760 }, Span { opens: 800, closes: 1000 }]

@@ -1,4 +1,6 @@
-import ./samples { fits, each_trip, shuffled_sights, trip_on }
+import ./drawn { each_trip, shuffled_sights }
+import ./models { fits }
+import ./samples { trip_on }
 
 test "a tour fits just when the plain model says so" (seed: u64) {
   (roads, day) = each_trip(seed, 5)
