@@ -1,5 +1,5 @@
 import ./days { Day, Sight, Span }
-import ./drawn { each_trip }
+import ./drawn { each_day }
 import ./models { can_start }
 import ./planner
 import ./samples { coast, museum, outdoors, trip_on, winter_day }
@@ -85,7 +85,7 @@ fn modeled(day: Day, steps: [Step]) -> List<Step> {
 }
 
 test "the delay is the sum of the waits, or the most minutes that cost nothing" (seed: u64) {
-  (roads, day) = each_trip(seed, 7)
+  (roads, day) = each_day(seed, 7)
   made = planner.plan(roads, day) catch planner.NoPlan(_) { return }
   for planned in [made.chosen, made.nearest_next] {
     expect put_off(trip_on(roads, day), planned).steps == modeled(day, planned.steps)

@@ -4,11 +4,11 @@ import ./clock { Minute }
 import ./days { Day, Sight, Span }
 import ./models { can_start }
 import ./roads { Road, Vehicle }
-import ./samples { coast, museum, winter_day }
+import ./samples { coast, museum, trip_on, winter_day }
 import ./trips { Trip }
 
 // Has closures, parallel roads, loops, ties, places that are cut off and days too short to use.
-pub fn random_trip(seed: u64, sight_count: Size) -> (List<Road>, Day) {
+pub fn random_day(seed: u64, sight_count: Size) -> (List<Road>, Day) {
   var rng = random.new(seed)
   last_place = rng.between(0, 7)
   var roads = List<Road>(), sights = List<Sight>()
@@ -61,8 +61,8 @@ fn random_times(count: Int, edit rng: random.Rng) -> List<Minute> {
 }
 
 // The same, but about half of the sights have opening hours, start times or both.
-pub fn timed_trip(seed: u64, sight_count: Size) -> (List<Road>, Day) {
-  (roads, plain) = random_trip(seed, sight_count)
+pub fn timed_day(seed: u64, sight_count: Size) -> (List<Road>, Day) {
+  (roads, plain) = random_day(seed, sight_count)
   var day = plain, rng = random.new(~seed)
   for edit sight in day.sights {
     if rng.chance(0.4) {
@@ -79,8 +79,8 @@ pub fn timed_trip(seed: u64, sight_count: Size) -> (List<Road>, Day) {
 }
 
 // The same, with up to three bookings. Most are at a time that would suit the sight by itself.
-pub fn booked_trip(seed: u64, sight_count: Size) -> (List<Road>, Day) {
-  (roads, timed) = timed_trip(seed, sight_count)
+pub fn booked_day(seed: u64, sight_count: Size) -> (List<Road>, Day) {
+  (roads, timed) = timed_day(seed, sight_count)
   var day = timed, rng = random.new(seed +% 1)
   for _ in 0..rng.between(1, 3) {
     sight = rng.below(sight_count)
@@ -116,13 +116,36 @@ pub fn town_and_country(seed: u64, town_sights: Size) -> (List<Road>, Day) {
   (roads, winter_day(sights))
 }
 
+pub type Kind = plain | timed | booked
+
+fn day_of(kind: Kind, seed: u64, sight_count: Size) -> (List<Road>, Day) {
+  match kind {
+    :plain => random_day(seed, sight_count)
+    :timed => timed_day(seed, sight_count)
+    :booked => booked_day(seed, sight_count)
+  }
+}
+
 // Has a test run on each kind of day.
-pub fn each_trip(seed: u64, sight_count: Size) -> (List<Road>, Day) {
-  each(
-    random_trip(seed, sight_count),
-    timed_trip(seed, sight_count),
-    booked_trip(seed, sight_count),
-  )
+pub fn each_day(seed: u64, sight_count: Size) -> (List<Road>, Day) {
+  day_of(each(Kind.all), seed, sight_count)
+}
+
+// Returns none if the lodging is cut off, since no order of stops can be timed then.
+pub fn trip_if_linked(kind: Kind, seed: u64, sight_count: Size) -> Trip? {
+  (roads, day) = day_of(kind, seed, sight_count)
+  trip = trip_on(roads, day)
+  if trip.can_reach(trip.lodging()) { trip } else { none }
+}
+
+// Returns the first trip, from this seed on, whose lodging isn't cut off.
+pub fn drawn_trip(kind: Kind, seed: u64, sight_count: Size) -> Trip {
+  trip_if_linked(kind, seed, sight_count) else drawn_trip(kind, seed +% 1, sight_count)
+}
+
+// Has a test run on each kind of trip.
+pub fn each_trip(seed: u64, sight_count: Size) -> Trip {
+  drawn_trip(each(Kind.all), seed, sight_count)
 }
 
 // Returns the sights that can be reached, in a random order.

@@ -11,9 +11,7 @@ fn more_than(trip: Trip, enjoyment: Int) -> Tour? {
 }
 
 test "it does as well as trying every order" (seed: u64) {
-  (roads, day) = each_trip(seed, 8)
-  trip = trip_on(roads, day)
-  if not trip.can_reach(trip.lodging()) { return }
+  trip = each_trip(seed, 8)
   (most, _) = best_possible(trip, [], shuffled_sights(trip, seed))
   expect more_than(trip, most) is none
   expect (more_than(trip, 0)?.enjoyment else 0) == max(most, 0)
@@ -29,9 +27,7 @@ fn exact_merit(trip: Trip) -> (Int, Int)? {
 }
 
 test "it drives as little as any order with the most enjoyment" (seed: u64) {
-  (roads, day) = each_trip(seed, 8)
-  trip = trip_on(roads, day)
-  if not trip.can_reach(trip.lodging()) { return }
+  trip = each_trip(seed, 8)
   best = best_possible(trip, [], shuffled_sights(trip, seed))
   expect exact_merit(trip) == if best.0 > 0 { some(best) } else { none }
 }

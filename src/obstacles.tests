@@ -1,6 +1,6 @@
 import ./clock { Minute, minute_count }
 import ./days { Day, Sight, Span }
-import ./drawn { random_trip, shuffled_sights, timed_trip }
+import ./drawn { drawn_trip, shuffled_sights }
 import ./models { can_start, fits, is_timed, minutes_short, quickest_drive }
 import ./overruns { LateVisit }
 import ./roads { Road }
@@ -89,9 +89,8 @@ fn expect_exact(roads: [Road], day: Day, stops: [Size], overrun: Overrun) {
 }
 
 test "each obstacle is real, to the minute and to the road" (seed: u64) {
-  (roads, day) = random_trip(seed, 6)
-  trip = trip_on(roads, day)
-  if not trip.can_reach(trip.lodging()) { return }
+  trip = drawn_trip(:plain, seed, 6)
+  (roads, day) = (trip.roads, trip.day)
   var stops = List<Size>()
   for index, sight in day.sights {
     orders = List.filled_by(stops.size + 1, at => stops[..at] + [index] + stops[at..])
@@ -176,9 +175,7 @@ fn modeled_obstacle(trip: Trip, stops: [Size], index: Size) -> Obstacle? {
 }
 
 test "on a day with times, each obstacle is the plain model's" (seed: u64) {
-  (roads, day) = timed_trip(seed, 8)
-  trip = trip_on(roads, day)
-  if not trip.can_reach(trip.lodging()) { return }
+  trip = drawn_trip(:timed, seed, 8)
   var stops = List<Size>()
   for sight in shuffled_sights(trip, seed) {
     expect find(trip, stops, sight) == modeled_obstacle(trip, stops, sight)

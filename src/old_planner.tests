@@ -1,4 +1,4 @@
-import ./drawn { each_trip, random_trip }
+import ./drawn { each_day, random_day }
 import ./models { modeled_drives, nearest_next }
 import ./samples { coast, outdoors, winter_day }
 
@@ -17,11 +17,11 @@ test "a route depends on the vehicle" {
 }
 
 test "the drive times are the quickest by open roads" (seed: u64) {
-  (roads, day) = random_trip(seed, 3)
+  (roads, day) = random_day(seed, 3)
   expect OldPlanner.plan(roads, day).drive_minutes == modeled_drives(roads, day)
 }
 
 test "the old planner's order is the nearest-next rule's" (seed: u64) {
-  (roads, day) = each_trip(seed, 8)
+  (roads, day) = each_day(seed, 8)
   expect OldPlanner.plan(roads, day).order == nearest_next(roads, day)
 }

@@ -1,6 +1,6 @@
 import random
 import ./days { Sight }
-import ./drawn { each_trip, random_trip, shuffled_sights, town_and_country }
+import ./drawn { drawn_trip, each_trip, random_day, shuffled_sights, town_and_country }
 import ./models { best_possible, fits, modeled_drives, quickest_drive }
 import ./old_planner { Answer }
 import ./samples { coast, museum, outdoors, trip_on, winter_day }
@@ -98,7 +98,7 @@ test "a wrong time for a drive that no plan takes can't become an obstacle" {
 }
 
 test "any one drive time that's wrong is refused" (seed: u64, one: u8, other: u8, minutes: Size?) {
-  (roads, day) = random_trip(seed, 4)
+  (roads, day) = random_day(seed, 4)
   (from, to) = (Size(one % 6), Size(other % 6))
   if modeled_drives(roads, day)[from][to] == minutes { return }
   misreport(roads, day, from, to, minutes)
@@ -111,9 +111,9 @@ test "whatever stops Python gives, they're refused just if they can't be followe
   seed: u64,
   order: List<SmallIndex>,
 ) {
-  (roads, day) = random_trip(seed, 4)
-  trip = trip_on(roads, day)
-  if not trip.can_reach(trip.lodging()) or not fits(trip, []) { return }
+  trip = drawn_trip(:plain, seed, 4)
+  (roads, day) = (trip.roads, trip.day)
+  if not fits(trip, []) { return }
   stops = order.first_items(3).map(stop => Size(stop))
   OldPlanner.plan.answer_next(Answer { ..OldPlanner.plan(roads, day), order: stops })
   if stops.all(
@@ -133,7 +133,7 @@ test "a route that's missing, broken or too slow is refused" {
 }
 
 test "there's a plan whenever the lodging can be reached on time" (seed: u64) {
-  (roads, day) = random_trip(seed, 6)
+  (roads, day) = random_day(seed, 6)
   match quickest_drive(roads, day.vehicle, day.start, day.lodging) {
     none => expect plan(roads, day) fails NoPlan.cut_off
     some(minutes) if day.leave + minutes > day.arrive_by =>
@@ -156,9 +156,9 @@ fn merit(plan: Itinerary) -> (Int, Int) {
 test "there's a plan just if some order keeps every booking, and it's the best of those" (
   seed: u64,
 ) {
-  (roads, day) = each_trip(seed, 7)
-  trip = trip_on(roads, day)
-  if not trip.can_reach(trip.lodging()) or not fits(trip, []) { return }
+  trip = each_trip(seed, 7)
+  (roads, day) = (trip.roads, trip.day)
+  if not fits(trip, []) { return }
   best = best_possible(trip, [], shuffled_sights(trip, seed))
   if best.0 < 0 {
     expect plan(roads, day) fails NoPlan.booking(_)

@@ -1,5 +1,5 @@
 import ./days { Sight, Span }
-import ./drawn { each_trip }
+import ./drawn { each_day }
 import ./roads { Road }
 import ./samples { coast, museum, outdoors, winter_day }
 
@@ -80,7 +80,7 @@ test "a day with no steps has no line for setting off" {
 }
 
 test "setting off later changes only the timetable, and no reason for having no plan" (seed: u64) {
-  (roads, day) = each_trip(seed, 7)
+  (roads, day) = each_day(seed, 7)
   later_day = Day { ..day, leave_later: true }
   usual = planner.plan(roads, day) catch planner.NoPlan(refusal) {
     expect planner.plan(roads, later_day) fails planner.NoPlan(same) and same == refusal

@@ -1,4 +1,4 @@
-import ./drawn { random_trip }
+import ./drawn { random_day }
 import ./models { quickest_drive }
 import ./samples { coast }
 
@@ -9,7 +9,7 @@ test "a drive takes the shortest way, and a place off the roads leads only to it
 }
 
 test "the quickest drives are the plain model's" (seed: u64) {
-  (roads, day) = random_trip(seed, 4)
+  (roads, day) = random_day(seed, 4)
   places = day.sights.map(sight => sight.place)
   for from in places {
     for at, minutes in Network.of(roads).quickest_drives(from, places) {

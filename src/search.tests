@@ -1,5 +1,5 @@
 import ./days { Day, Sight }
-import ./drawn { booked_trip, random_trip, shuffled_sights }
+import ./drawn { Kind, drawn_trip, shuffled_sights, trip_if_linked }
 import ./models { best_possible, bookings_left, fits_with_bookings }
 import ./samples { coast, museum, outdoors, trip_on, winter_day }
 
@@ -32,42 +32,38 @@ test "a booking stays, whatever it costs" {
   expect improved(winter_day(sights), [0]) == [0]
 }
 
-test "no round drops a booking" (seed: u64) {
-  (roads, day) = booked_trip(seed, 8)
-  trip = trip_on(roads, day)
-  if not trip.can_reach(trip.lodging()) or not fits_with_bookings(trip, []) { return }
-  first = Tour.of(trip, bookings_left(day, [])) else panic("the bookings fit")
-  expect bookings_left(day, improve(trip, first).stops) == []
+// Returns the tour that has just the bookings, or none if the day has no plan.
+fn bookings_alone(trip: Trip) -> Tour? {
+  if not fits_with_bookings(trip, []) { return none }
+  Tour.of(trip, bookings_left(trip.day, [])) else panic("the bookings fit")
 }
 
-// The seeds are fixed because the search doesn't promise the best tour on every day.
-test "on 300 sample days, the search does as well as trying every order" {
-  set_time_limit(120s)
+test "no round drops a booking" (seed: u64) {
+  trip = drawn_trip(:booked, seed, 8)
+  first = bookings_alone(trip) else return
+  expect bookings_left(trip.day, improve(trip, first).stops) == []
+}
+
+// Tries the first 300 days that have a plan. The seeds are fixed because the rounds don't promise
+// the best tour on every day.
+fn expect_best_on_300_days(kind: Kind, search: fn(Trip, Tour) -> Tour) {
   var days_tried = 0, seed: u64 = 0
   while days_tried < 300 {
     seed += 1
-    (roads, day) = random_trip(seed, 9)
-    trip = trip_on(roads, day)
-    if not trip.can_reach(trip.lodging()) { continue }
-    tour = improve(trip, Tour.of(trip, []) else continue)
+    trip = trip_if_linked(kind, seed, 9) else continue
+    tour = search(trip, bookings_alone(trip) else continue)
     expect (seed, (tour.enjoyment, -tour.driving))
       == (seed, best_possible(trip, [], shuffled_sights(trip, seed)))
     days_tried += 1
   }
+}
+
+test "on 300 sample days, the search does as well as trying every order" {
+  set_time_limit(120s)
+  expect_best_on_300_days(:plain, improve)
 }
 
 test "on 300 sample days with times and bookings, the best tour has the least driving too" {
   set_time_limit(120s)
-  var days_tried = 0, seed: u64 = 0
-  while days_tried < 300 {
-    seed += 1
-    (roads, day) = booked_trip(seed, 9)
-    trip = trip_on(roads, day)
-    if not trip.can_reach(trip.lodging()) or not fits_with_bookings(trip, []) { continue }
-    first = Tour.of(trip, bookings_left(day, [])) else panic("the bookings fit")
-    tour = best_tour(trip, first)
-    expect (seed, (tour.enjoyment, -tour.driving))
-      == (seed, best_possible(trip, [], shuffled_sights(trip, seed)))
-    days_tried += 1
-  }
+  expect_best_on_300_days(:booked, best_tour)
 }

@@ -1,5 +1,5 @@
 import ./days { Span }
-import ./drawn { timed_trip }
+import ./drawn { timed_day }
 import ./models { can_start }
 import ./samples { outdoors, winter_day }
 
@@ -12,7 +12,7 @@ test "an arrival waits for the next tour that ends by closing time and by sunset
 }
 
 test "each arrival has the plain model's first possible start" (seed: u64) {
-  (_, day) = timed_trip(seed, 4)
+  (_, day) = timed_day(seed, 4)
   for sight in day.sights {
     firsts = first_starts(day, sight)
     var next: Int? = none

@@ -1,11 +1,8 @@
 import ./drawn { each_trip, shuffled_sights }
 import ./models { fits }
-import ./samples { trip_on }
 
 test "a tour fits just when the plain model says so" (seed: u64) {
-  (roads, day) = each_trip(seed, 5)
-  trip = trip_on(roads, day)
-  if not trip.can_reach(trip.lodging()) { return }
+  trip = each_trip(seed, 5)
   order = shuffled_sights(trip, seed)
   for count in 0..=order.size {
     expect (Tour.of(trip, order[..count]) is not none) == fits(trip, order[..count])
@@ -13,9 +10,7 @@ test "a tour fits just when the plain model says so" (seed: u64) {
 }
 
 test "the quick test of an insertion agrees with the plain model" (seed: u64) {
-  (roads, day) = each_trip(seed, 8)
-  trip = trip_on(roads, day)
-  if not trip.can_reach(trip.lodging()) { return }
+  trip = each_trip(seed, 8)
   var tour = Tour.of(trip, []) else return
   for sight in shuffled_sights(trip, seed) {
     for at in 0..=tour.stops.size {
