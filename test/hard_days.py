@@ -7,8 +7,9 @@ import sys
 
 sys.dont_write_bytecode = True
 
-from large_days import WINTER, follow, make_day, make_roads, run
+from drawn import WINTER, make_day, make_roads
 from plain_model import clock
+from program import follow, run
 
 
 def misleading_day(rng):

@@ -7,8 +7,9 @@ import sys
 
 sys.dont_write_bytecode = True
 
-from large_days import WINTER, add_times, book, follow_timetable, make_day, make_roads, run
+from drawn import WINTER, add_times, book, make_day, make_roads
 from plain_model import Model
+from program import follow_timetable, run
 
 
 def without_times(output):
