@@ -158,7 +158,7 @@ fn Orders.enjoyment_of(self, set: Int) -> Int? {
 
 // Returns the most enjoyable tour of the shortlist that has every booking, or none if that has no
 // more enjoyment than this.
-pub fn Orders.most_enjoyable_above(self, trip: Trip, enjoyment: Int) -> Tour? {
+pub simd fn Orders.most_enjoyable_above(self, trip: Trip, enjoyment: Int) -> Tour? {
   claim if result is some(tour) { tour.is_rated_for(trip) and tour.enjoyment > enjoyment }
 
   var best: Int? = none, highest = enjoyment
