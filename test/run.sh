@@ -12,6 +12,12 @@ exit_code() {
 "$PROGRAM" "$examples/roads.csv" "$examples/day.json" > out
 diff "$examples/plan.txt" out
 
+# README.md's example runs as it's shown.
+shown() { sed -n "/^\`\`\`$1\$/,/^\`\`\`\$/p" "$examples/../README.md" | sed '1d;$d'; }
+shown json > day.json
+"$PROGRAM" "$examples/roads.csv" day.json > out
+shown text | diff - out
+
 exit_code "$examples/roads.csv" missing.json
 test "$(cat code)" = 2
 grep -q 'no such file or folder' err
